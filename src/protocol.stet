@@ -1,0 +1,33 @@
+// The messages on the wire. Each is a JSON object on a line of its own, whose "type" says what it
+// is, and whose "call" says which of the connection's scenarios it's about.
+import json { Json }
+import ./scenario { DistrictInput, Id, RepresentativeInput }
+
+pub type Request = solve(Solve)
+pub Request is Json { tag = :member("type") }
+
+pub data Solve {
+  call: Id,
+  districts: List<DistrictInput>,
+  representatives: List<RepresentativeInput>,
+  max_accounts_moved: Size,
+}
+
+pub type Reply = started(CallName) | error(Refusal)
+pub Reply is Json { tag = :member("type") }
+
+pub data CallName is Json { call: Id }
+
+// A refusal that names no call is about the whole connection, and is the last thing sent on it.
+pub data Refusal { call: Id? = none, code: Code, message: Text }
+
+pub type Code = bad_request | bad_scenario | too_long | idle | busy | shutting_down
+
+pub fn parse(line: [u8]) -> Request {
+  json.decode_strict<Request>(line) catch e {
+    call = json.try_decode<CallName>(line.utf8_lossy())?.call
+    fail Refusal { call, code: :bad_request, message: e.public_message() }
+  }
+}
+
+pub fn Reply.line(self) -> Text { json.encode(self) + "\n" }
