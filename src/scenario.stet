@@ -86,6 +86,8 @@ pub fn Scenario.new(
   Scenario { districts: numbered, representatives: people, max_accounts_moved }
 }
 
+pub fn Scenario.todays_owners(self) -> List<Size> { @districts.map(district => district.owner) }
+
 fn check_sizes(districts: [DistrictInput], representatives: [RepresentativeInput]) {
   if not 1 <= districts.size <= max_districts {
     refuse("there must be 1 to {max_districts} districts")

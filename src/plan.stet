@@ -1,0 +1,208 @@
+// The rules that a proposal has to obey, and the check that decides whether it does. Other code may
+// suggest any owners that it likes, but only `check` turns them into a Plan.
+import ./scenario { Hours, Scenario }
+
+pub type Plan {
+  pub readonly owners: List<Size>,    // each district's representative
+  pub readonly workloads: List<Int>,  // each representative's hours, in hundredths
+  pub readonly accounts_moved: Int,
+  pub readonly districts_moved: Int,
+}
+
+pub spec fn Plan.is_valid(self, scenario: Scenario, pins: [Size?]) -> Bool {
+  has_one_owner_each(scenario, @owners)
+    and keeps_homes(scenario, @owners)
+    and is_connected(scenario, @owners)
+    and honors(pins, @owners)
+    and @accounts_moved == moved_accounts(scenario, @owners, @owners.size)
+    and @accounts_moved <= scenario.max_accounts_moved
+    and are_workloads(scenario, @owners, @workloads)
+}
+
+pub spec fn has_one_owner_each(scenario: Scenario, owners: [Size]) -> Bool {
+  owners.size == scenario.districts.size
+    and every owner in owners { owner < scenario.representatives.size }
+}
+
+pub spec fn keeps_homes(scenario: Scenario, owners: [Size]) -> Bool {
+  every position, person in scenario.representatives { owners.get(person.home) == position }
+}
+
+pub spec fn is_connected(scenario: Scenario, owners: [Size]) -> Bool {
+  every district, owner in owners {
+    any steps: Int { can_reach(scenario, owners, owner, district, steps) }
+  }
+}
+
+// Whether a representative can get from home to a district, crossing at most `steps` borders and
+// never leaving their own territory.
+pub spec fn can_reach(
+  scenario: Scenario,
+  owners: [Size],
+  person: Int,
+  district: Size,
+  steps: Int,
+) -> Bool {
+  decreases steps
+
+  if owners.get(district) != person { return false }
+  if scenario.representatives.get(person)?.home == district { return true }
+  steps > 0 and any previous in 0..scenario.districts.size {
+    scenario.districts[previous].neighbors.has(district)
+      and can_reach(scenario, owners, person, previous, steps - 1)
+  }
+}
+
+pub spec fn honors(pins: [Size?], owners: [Size]) -> Bool {
+  pins.size == owners.size
+    and every district, pin in pins { pin is none or pin == owners[district] }
+}
+
+// The accounts in the first `count` districts that aren't with today's owner.
+pub spec fn moved_accounts(scenario: Scenario, owners: [Size], count: Int) -> Int {
+  range_list(0, count).sum(at => {
+    if scenario.districts.get(at) is some(district) and owners.get(at) != district.owner {
+      district.accounts
+    } else {
+      0
+    }
+  })
+}
+
+pub spec fn are_workloads(scenario: Scenario, owners: [Size], workloads: [Int]) -> Bool {
+  workloads.size == scenario.representatives.size and every person, hours in workloads {
+    hours == workload(scenario, owners, person, owners.size)
+  }
+}
+
+// A representative's hours in the first `count` districts, in hundredths.
+pub spec fn workload(scenario: Scenario, owners: [Size], person: Int, count: Int) -> Int {
+  range_list(0, count).sum(at => {
+    if scenario.districts.get(at) is some(district) and owners.get(at) == person {
+      district.hours.units
+    } else {
+      0
+    }
+  })
+}
+
+// Returns none if these owners break a rule.
+pub fn check(scenario: Scenario, pins: [Size?], take owners: List<Size>) -> Plan? {
+  claim if result is some(plan) { plan.owners == owners and plan.is_valid(scenario, pins) }
+
+  if owners.size != scenario.districts.size or pins.size != owners.size { return none }
+  if owners.any(owner => owner >= scenario.representatives.size) { return none }
+  for position, person in scenario.representatives {
+    if owners[person.home] != position { return none }
+  }
+
+  for district, pin in pins {
+    if pin is some(person) and owners[district] != person { return none }
+  }
+
+  if steps_from_home(scenario, owners).any(steps => steps is none) { return none }
+  accounts_moved = count_accounts_moved(scenario, owners)
+  if accounts_moved > scenario.max_accounts_moved { return none }
+
+  workloads = add_up_workloads(scenario, owners)
+  districts_moved = count_districts_moved(scenario, owners)
+  Plan { owners, workloads, accounts_moved, districts_moved }
+}
+
+// Returns how far each district is from its owner's home, within that territory. It's none for a
+// district that's cut off.
+pub fn steps_from_home(scenario: Scenario, owners: [Size]) -> List<Size?> {
+  claim are_reached(scenario, owners, result)
+
+  var steps = List<Size?>.filled(owners.size, none), queue = Deque<Size>()
+  for position, person in scenario.representatives {
+    invariant are_reached(scenario, owners, steps)
+
+    if owners[person.home] != position { continue }
+    steps[person.home] = 0
+    queue.push_back(person.home)
+  }
+
+  while queue.pop_front() is some(district) {
+    invariant are_reached(scenario, owners, steps)
+
+    distance = steps[district] else panic("a district is reached before it's queued")
+    for neighbor in scenario.districts[district].neighbors {
+      invariant are_reached(scenario, owners, steps)
+
+      if owners[neighbor] != owners[district] or steps[neighbor] is not none { continue }
+      steps[neighbor] = distance + 1
+      queue.push_back(neighbor)
+    }
+  }
+
+  steps
+}
+
+pub spec fn are_reached(scenario: Scenario, owners: [Size], steps: [Size?]) -> Bool {
+  steps.size == owners.size and every district, found in steps {
+    if found is some(distance) {
+      can_reach(scenario, owners, owners[district], district, distance)
+    }
+  }
+}
+
+pub fn count_accounts_moved(scenario: Scenario, owners: [Size]) -> Int {
+  claim result == moved_accounts(scenario, owners, scenario.districts.size)
+
+  var total = 0
+  for at, district in scenario.districts {
+    invariant total == moved_accounts(scenario, owners, at)
+
+    if owners[at] != district.owner { total += district.accounts }
+  }
+
+  total
+}
+
+pub fn count_districts_moved(scenario: Scenario, owners: [Size]) -> Int {
+  var total = 0
+  for at, district in scenario.districts {
+    if owners[at] != district.owner { total += 1 }
+  }
+
+  total
+}
+
+pub fn add_up_workloads(scenario: Scenario, owners: [Size]) -> List<Int> {
+  require owners.size == scenario.districts.size
+  claim are_workloads(scenario, owners, result)
+
+  var workloads = List.filled(scenario.representatives.size, 0)
+  for at, district in scenario.districts {
+    invariant every person, hours in workloads { hours == workload(scenario, owners, person, at) }
+
+    workloads[owners[at]] += district.hours.units
+  }
+
+  workloads
+}
+
+// Lower is better. Balance comes first, and disruption breaks ties.
+pub data Score { imbalance: Hours, accounts_moved: Int, districts_moved: Int }
+pub Score is Ordered
+
+pub fn Plan.score(self) -> Score {
+  Score {
+    imbalance: imbalance(@workloads.size, @workloads.sum(), sum_of_squares(@workloads)),
+    accounts_moved: @accounts_moved,
+    districts_moved: @districts_moved,
+  }
+}
+
+pub fn sum_of_squares(workloads: [Int]) -> i128 {
+  var total: i128 = 0
+  for hours in workloads { total += i128(hours) * hours }
+  total
+}
+
+// The standard deviation of `count` workloads, to the nearest hundredth of an hour.
+pub fn imbalance(count: Size, sum: Int, squares: i128) -> Hours {
+  deviation = F64(squares * count - i128(sum) * sum).sqrt() / F64(count)
+  Hours.units(deviation.round().to_int() else panic("a scenario has a representative"))
+}

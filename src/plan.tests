@@ -1,0 +1,34 @@
+import ./maps { drawn, grid, no_pins }
+
+test "a plan shows its workloads and its disruption" {
+  scenario = maps.weighted_grid(["AaaB"], 9, at => (100 * (at + 1), at + 2))
+  plan = check(scenario, no_pins(scenario), drawn(["abbb"])) else panic("it obeys the rules")
+  expect plan.workloads == [100, 900]
+  expect plan.score() == Score { imbalance: 4, accounts_moved: 7, districts_moved: 2 }
+}
+
+test "owners that break any one rule are refused" {
+  scenario = grid(["Aaa", "aaB"], 2)
+  pins = no_pins(scenario)
+  expect check(scenario, pins, drawn(["aab", "abb"])) is not none
+  expect check(scenario, pins, drawn(["abb", "abb"])) is none  // over the allowance
+  expect check(scenario, pins, drawn(["aaa", "bab"])) is none  // cut off
+  expect check(scenario, pins, drawn(["aaa", "aaa"])) is none  // a home given away
+  expect check(scenario, pins, drawn(["aac", "aab"])) is none  // an unknown owner
+  expect check(scenario, pins, drawn(["aaa", "aa"])) is none   // a district left out
+  expect check(scenario, [none, none, 0, none, none, none], drawn(["aab", "abb"])) is none
+}
+
+test "the check accepts exactly the owners that obey the rules" {
+  scenario = maps.small_map(each(0..60))
+  var pins = no_pins(scenario)
+  if each(false, true) { pins[pins.size - 1] = 0 }
+  for owners in maps.every_assignment(scenario) {
+    expect (check(scenario, pins, owners) is not none) == maps.obeys_rules(scenario, pins, owners)
+  }
+}
+
+test "the largest workloads don't overflow" {
+  most = 50_000 * 100_000_000
+  expect imbalance(2, most, sum_of_squares([most, 0])) == Hours.units(most / 2)
+}
