@@ -1,5 +1,7 @@
 // These tests run the real main on a simulated network and clock.
+import json
 import server/scenarios { checkpoint, send_sigterm, wait, write_bytes }
+import ./protocol { Reply }
 
 fn with_server(scene: fn()) {
   scenarios.run(main, settings: ["--listen", "127.0.0.1:8090"], scene)
@@ -26,9 +28,70 @@ fn solve(call: Str) -> Text {
   ].join("")
 }
 
-test "a scenario is accepted" with scenarios {
+fn stop(call: Str) -> Text { `{"type":"stop","call":"` + call + `"}` }
+
+// Shortens each reply to its call and its gist. A proposal's gist is its number and its
+// territories.
+fn gist(lines: [Text]) -> List<Text> {
+  lines.map(line => match json.try_decode<Reply>(line) else panic("not a reply: {line}") {
+    :started(reply) => "{reply.call} started"
+    :proposal(reply) => {
+      territories = reply.territories.map(territory => territory.districts.join(""))
+      "{reply.call} #{reply.number} {territories.join("|")}"
+    }
+    :done(reply) => "{reply.call} {reply.reason.name}"
+    :error(reply) => "{reply.call else "-"} {reply.code.name}"
+  })
+}
+
+test "a call begins with today's territories, and can be stopped" with scenarios {
   with_server(() => {
-    expect send("a", solve("q")) == [`{"type":"started","call":"q"}`]
+    expect send("a", solve("q")) == [
+      `{"type":"started","call":"q"}`,
+      `{"type":"proposal","call":"q","number":1,"imbalance_hours":8.50,"accounts_moved":0,"moves":[],`
+        + `"territories":[{"representative":"ann","hours":28.50,"districts":["a","b","c"]},`
+        + `{"representative":"bo","hours":11.50,"districts":["d"]}]}`,
+    ]
+    expect send("a", stop("q")) == [`{"type":"done","call":"q","reason":"stopped","proposals":1}`]
+    expect gist(send("a", stop("q"))) == ["q unknown_call"]
+  })
+}
+
+test "a call ends when its time is up, even with half a request waiting" with scenarios {
+  with_server(() => {
+    _ = exchange("a", solve("q") + "\n" + stop("q")[..9])
+    wait(28s)
+    expect receive("a").is_empty()
+    expect gist(receive("a")) == ["q time_up"]
+    expect gist(send("a", stop("q")[9..])) == ["q unknown_call"]
+  })
+}
+
+test "a manager may just listen for as long as a call is open" with scenarios {
+  with_server(() => {
+    _ = send("a", solve("q").replace(`"solve",`, `"solve","seconds":300,`))
+    wait(290s)
+    expect gist(send("a", stop("q"))) == ["q stopped"]
+  })
+}
+
+test "a call's name belongs to its connection" with scenarios {
+  with_server(() => {
+    first = send("a", solve("q"))
+    expect gist(send("a", solve("q"))) == ["q call_in_use"]
+    expect gist(send("b", stop("q"))) == ["q unknown_call"]
+    expect send("b", solve("q")) == first
+    expect gist(send("a", stop("q"))) == ["q stopped"]
+    expect send("a", solve("q")) == first
+  })
+}
+
+test "a connection may have 16 calls open" with scenarios {
+  with_server(() => {
+    for n in 0..16 { expect gist(send("a", solve("q{n}")))[0] == "q{n} started" }
+    expect gist(send("a", solve("extra"))) == ["extra busy"]
+    _ = send("a", stop("q3"))
+    expect gist(send("a", solve("extra")))[0] == "extra started"
   })
 }
 

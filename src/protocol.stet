@@ -1,27 +1,42 @@
 // The messages on the wire. Each is a JSON object on a line of its own, whose "type" says what it
 // is, and whose "call" says which of the connection's scenarios it's about.
 import json { Json }
+import ./proposal { Proposal }
 import ./scenario { DistrictInput, Id, RepresentativeInput }
 
-pub type Request = solve(Solve)
+pub type Request = solve(Solve) | stop(CallName)
 pub Request is Json { tag = :member("type") }
+
+pub type Seconds = Int where 1 <= it <= 3_600
 
 pub data Solve {
   call: Id,
   districts: List<DistrictInput>,
   representatives: List<RepresentativeInput>,
   max_accounts_moved: Size,
+  seconds: Seconds = 30,  // how long the call stays open
 }
 
-pub type Reply = started(CallName) | error(Refusal)
+pub type Reply = started(CallName) | proposal(Proposal) | done(Done) | error(Refusal)
 pub Reply is Json { tag = :member("type") }
 
 pub data CallName is Json { call: Id }
+pub data Done { call: Id, reason: Ending, proposals: Int }
+pub type Ending = time_up | stopped
 
 // A refusal that names no call is about the whole connection, and is the last thing sent on it.
 pub data Refusal { call: Id? = none, code: Code, message: Text }
 
-pub type Code = bad_request | bad_scenario | too_long | idle | busy | shutting_down
+pub type Code =
+  | bad_request
+  | bad_scenario
+  | no_plan
+  | call_in_use
+  | unknown_call
+  | too_long
+  | idle
+  | busy
+  | shutting_down
 
 pub fn parse(line: [u8]) -> Request {
   json.decode_strict<Request>(line) catch e {

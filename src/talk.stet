@@ -3,9 +3,10 @@ import net
 import tasks
 import server/listener
 import ./protocol { Refusal, Reply }
-import ./scenario { Scenario }
+import ./session { Session }
 
 const max_line_size = 16 << 20
+const never_woken = tasks.Notify.new()
 
 pub const options: listener.Options = listener.Options {
   shutdown_timeout: 4s,
@@ -15,24 +16,57 @@ pub const options: listener.Options = listener.Options {
 }
 
 pub fn handle_connection(edit connection: listener.Connection) {
+  var session = Session.new(), lines = LineReader {}
   loop {
     connection.mark_idle()
-    line = connection.read_line(max_line_size)
-    reply = answer(line) catch refusal { Reply.error(refusal) }
-    connection.send(reply.line())
+    received = match session.time_to_spare() {
+      some(time) => lines.read_within(edit connection, time)
+      none => lines.read(edit connection)
+    }
 
-    // A client whose line names no call may be speaking some other protocol.
-    if reply is :error(refusal) and refusal.call is none { return }
+    send(edit connection, session.expire())
+    if received is some(line) {
+      replies = session.answer(line)
+      send(edit connection, replies)
+
+      // A client whose line names no call may be speaking some other protocol.
+      if replies is [:error(refusal)] and refusal.call is none { return }
+    }
   }
 }
 
-fn answer(line: [u8]) -> Reply {
-  :solve(solve) = protocol.parse(line)
-  _ = Scenario(solve.districts, solve.representatives, solve.max_accounts_moved) catch e {
-    fail Refusal { call: solve.call, code: :bad_scenario, message: e.reason }
+fn send(edit connection: listener.Connection, replies: [Reply]) {
+  for reply in replies { connection.send(reply.line()) }
+  connection.flush()
+  connection.mark_idle()
+}
+
+// Remembers how much of a partial line has no newline, so that a long one is scanned only once.
+type LineReader { scanned: Size = 0 }
+
+fn LineReader.read(edit self, edit connection: listener.Connection) -> List<u8> {
+  @scanned = 0
+  connection.read_line(max_line_size)
+}
+
+// Returns none if no whole line has arrived in that time.
+fn LineReader.read_within(
+  edit self,
+  edit connection: listener.Connection,
+  time: Duration,
+) -> List<u8>? {
+  deadline = Clock.monotonic() + time
+  while not connection.buffered()[@scanned..].has('\n') {
+    @scanned = connection.buffered_size()
+    if @scanned > max_line_size + "\r".size { fail listener.EndReason.too_long }
+    time_left = deadline - Clock.monotonic()
+    if time_left <= 0s { return none }
+    if connection.wait_for_more_input_or(never_woken, time_left, () => false) is not :input {
+      return none
+    }
   }
 
-  :started(protocol.CallName { call: solve.call })
+  @read(edit connection)
 }
 
 pub fn send_goodbye(socket: net.Conn, reason: listener.EndReason) {

@@ -1,0 +1,99 @@
+// The calls that are open on one connection. Only that connection's task touches them, one request
+// at a time, so replies go out in the order that things happened.
+import cores
+import server/config
+import server/listener
+import ./call { Call }
+import ./protocol { CallName, Done, Ending, Refusal, Reply, Solve }
+import ./scenario { Id, InvalidScenario, Scenario }
+
+const max_open_calls = 16
+
+data OpenCall { call: Call, deadline: MonotonicTime }
+
+pub type Session { calls: List<OpenCall> = [] }
+
+pub fn Session.new() -> Session { Session {} }
+
+pub fn Session.answer(edit self, line: [u8]) -> List<Reply> {
+  @carry_out(line) catch Refusal(refusal) { [:error(refusal)] }
+}
+
+fn Session.carry_out(edit self, line: [u8]) -> List<Reply> {
+  match compute(() => protocol.parse(line)) {
+    :solve(request) => @solve(request)
+    :stop(request) => [@end(@position(request.call), :stopped)]
+  }
+}
+
+fn Session.solve(edit self, request: Solve) -> List<Reply> {
+  id = request.call
+  if @calls.any(open => open.call.id == id) {
+    fail Refusal { call: id, code: :call_in_use, message: "that call is still open" }
+  }
+
+  if @calls.size >= max_open_calls {
+    fail Refusal { call: id, code: :busy, message: "{max_open_calls} calls are already open" }
+  }
+
+  if not config.has_memory_for_growth() {
+    fail Refusal { call: id, code: :busy, message: "the server is short of memory" }
+  }
+
+  call = compute(() => start_call(request))
+  replies: List<Reply> = [:started(CallName { call: id }), :proposal(call.proposal())]
+  @calls.push(OpenCall {
+    call,
+    deadline: Clock.monotonic() + Duration.from_seconds(request.seconds),
+  })
+
+  replies
+}
+
+fn start_call(request: Solve) -> Call {
+  scenario = Scenario(
+    request.districts, request.representatives, request.max_accounts_moved,
+  ) catch InvalidScenario { reason } {
+    fail Refusal { call: request.call, code: :bad_scenario, message: reason }
+  }
+
+  Call.start(request.call, scenario) else fail Refusal {
+    call: request.call,
+    code: :no_plan,
+    message: "today's territories aren't all connected to their homes",
+  }
+}
+
+// Ends the calls whose time is up.
+pub fn Session.expire(edit self) -> List<Reply> {
+  now = Clock.monotonic()
+  var replies = List<Reply>()
+  while @calls.find_where(open => open.deadline <= now) is some(position) {
+    replies.push(@end(position, :time_up))
+  }
+
+  replies
+}
+
+// How long the session can wait for a request before it has something else to do. It's none if no
+// call is open.
+pub fn Session.time_to_spare(self) -> Duration? {
+  soonest = try @calls.min_by(open => open.deadline)
+  soonest.deadline - Clock.monotonic()
+}
+
+fn Session.end(edit self, position: Size, reason: Ending) -> Reply {
+  call = @calls.remove(position).call
+  :done(Done { call: call.id, reason, proposals: call.proposal_count })
+}
+
+fn Session.position(self, id: Id) -> Size {
+  @calls.find_where(open => open.call.id == id)
+    else fail Refusal { call: id, code: :unknown_call, message: "that call isn't open" }
+}
+
+// Runs long work on a helper thread, so that it doesn't hold up other connections. A connection has
+// no deadline, so only a shutdown cuts the work short.
+fn compute<R: Copy + Owned, E: Copy>(work: pure fn() -> R fails E) -> R {
+  cores.compute(work) else fail listener.EndReason.draining
+}
