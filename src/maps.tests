@@ -42,7 +42,7 @@ pub fn no_pins(scenario: Scenario) -> List<Size?> { List.filled(scenario.distric
 
 // An irregular map of up to eight districts and three representatives, which obeys the rules today.
 // It may have islands, dead ends, and districts with no hours or no accounts.
-pub fn small_map(seed: Int) -> Scenario {
+pub fn small_map(seed: Int, allowance: Size? = none) -> Scenario {
   var rng = random.new(seed), districts = List<DistrictInput>()
   people = 1 + rng.below(3)
   for at in 0..people + rng.below(6) {
@@ -69,7 +69,7 @@ pub fn small_map(seed: Int) -> Scenario {
   }
 
   representatives = List.filled_by(people, at => RepresentativeInput { id: "r{at}", home: "{at}" })
-  Scenario(districts, representatives, rng.below(10)) catch e { panic("{e.reason}") }
+  Scenario(districts, representatives, allowance else rng.below(10)) catch e { panic("{e.reason}") }
 }
 
 // Every way to give each district an owner, whether or not it obeys the rules.

@@ -1,0 +1,138 @@
+// A working copy of the territories, on which border districts are traded. A trade keeps every
+// territory connected and every pin in place. Staying within the allowance is up to the caller.
+import random { Rng }
+import ./cutoff
+import ./plan { Score }
+import ./scenario { Scenario }
+
+pub type Board {
+  scenario: read Scenario,
+  pins: [Size?],
+  pub readonly owners: List<Size>,
+  pub readonly accounts_moved: Int,
+  districts_moved: Int,
+  workloads: List<Int>,
+  total_hours: Int,
+  sum_of_squares: i128,
+  border: List<Size> = [],  // every district on a border, and some that no longer are
+  is_listed: List<Bool>,    // whether each district is in `border`
+  finder: cutoff.Finder,
+  neighbors_read: Int = 0,
+}
+
+// Districts that go from one representative to another, and what that does to the totals.
+pub data Trade { from: Size, to: Size, districts: List<Size>, effect: Effect }
+
+// The counts are changes, so a district that returns to today's owner lowers them.
+pub data Effect { hours: Int = 0, accounts_moved: Int = 0, districts_moved: Int = 0 }
+
+// The territories have to be connected already.
+pub fn Board.new(scenario: Scenario, pins: [Size?], take owners: List<Size>) -> Board {
+  workloads = plan.add_up_workloads(scenario, owners)
+  var board = Board {
+    scenario,
+    pins,
+    accounts_moved: plan.count_accounts_moved(scenario, owners),
+    districts_moved: plan.count_districts_moved(scenario, owners),
+    total_hours: workloads.sum(),
+    sum_of_squares: plan.sum_of_squares(workloads),
+    is_listed: List.filled(owners.size, false),
+    finder: cutoff.Finder(scenario),
+    workloads,
+    owners,
+  }
+
+  for district in 0..scenario.districts.size {
+    if board.is_on_border(district) { board.list_on_border(district) }
+  }
+
+  board
+}
+
+pub fn Board.score(self) -> Score {
+  Score {
+    imbalance: plan.imbalance(@workloads.size, @total_hours, @sum_of_squares),
+    accounts_moved: @accounts_moved,
+    districts_moved: @districts_moved,
+  }
+}
+
+// A measure of the work done so far, which is the same on every machine.
+pub fn Board.effort(self) -> Int { @neighbors_read + @finder.borders_crossed }
+
+pub fn Board.border_size(self) -> Size { @border.size }
+
+// Picks a border district, and a representative next to it. It's none if the pick was a dud.
+pub fn Board.pick(edit self, edit rng: Rng) -> (Size, Size)? {
+  if @border.is_empty() { return none }
+  position = rng.below(@border.size)
+  district = @border[position]
+  neighbors = @scenario.districts[district].neighbors
+  @neighbors_read += neighbors.size
+  to = @owners[neighbors[rng.below(neighbors.size)]]
+  if to != @owners[district] { return (district, to) }
+
+  if not @is_on_border(district) {
+    @border.swap_remove(position)
+    @is_listed[district] = false
+  }
+
+  none
+}
+
+// Works out the trade that gives a district to someone next to it. Districts that would be cut off
+// from home go with it. It's none if a home or a pinned district would have to move.
+pub fn Board.offer(edit self, district: Size, to: Size) -> Trade? {
+  from = @owners[district]
+  if from == to or @pins[district] is not none { return none }
+  if @scenario.representatives[from].home == district { return none }
+  if not @scenario.districts[district].neighbors.any(next => @owners[next] == to) { return none }
+
+  var districts = @finder.cut_off_by(@scenario, @owners, district)
+  if districts.any(each => @pins[each] is not none) { return none }
+  districts.push(district)
+  Trade { from, to, effect: @effect_of(districts, to), districts }
+}
+
+pub fn Board.effect_of(self, districts: [Size], to: Size) -> Effect {
+  var effect = Effect {}
+  for at in districts {
+    district = @scenario.districts[at]
+    change = if to == district.owner { -1 } else if @owners[at] == district.owner { 1 } else { 0 }
+    effect.hours += district.hours.units
+    effect.accounts_moved += change * district.accounts
+    effect.districts_moved += change
+  }
+
+  effect
+}
+
+// How much the sum of the squared workloads grows if these hours change hands.
+pub fn Board.change_in_squares(self, from: Size, to: Size, hours: Int) -> i128 {
+  i128(2 * hours) * (hours + @workloads[to] - @workloads[from])
+}
+
+// Makes the trade that `offer` has just returned.
+pub fn Board.apply(edit self, trade: Trade) {
+  @sum_of_squares += @change_in_squares(trade.from, trade.to, trade.effect.hours)
+  @workloads[trade.from] -= trade.effect.hours
+  @workloads[trade.to] += trade.effect.hours
+  @accounts_moved += trade.effect.accounts_moved
+  @districts_moved += trade.effect.districts_moved
+  scenario = @scenario
+  for district in trade.districts {
+    @owners[district] = trade.to
+    @list_on_border(district)
+    for neighbor in scenario.districts[district].neighbors { @list_on_border(neighbor) }
+  }
+}
+
+fn Board.is_on_border(self, district: Size) -> Bool {
+  @scenario.districts[district].neighbors.any(next => @owners[next] != @owners[district])
+}
+
+fn Board.list_on_border(edit self, district: Size) {
+  if @is_listed[district] { return }
+  @is_listed[district] = true
+  @border.push(district)
+}
