@@ -39,21 +39,45 @@ fn gist(lines: [Text]) -> List<Text> {
       territories = reply.territories.map(territory => territory.districts.join(""))
       "{reply.call} #{reply.number} {territories.join("|")}"
     }
+    :settled(reply) => "{reply.call} settled"
     :done(reply) => "{reply.call} {reply.reason.name}"
     :error(reply) => "{reply.call else "-"} {reply.code.name}"
   })
 }
 
-test "a call begins with today's territories, and can be stopped" with scenarios {
+test "a call begins with today's territories, improves them, and can be stopped" with scenarios {
   with_server(() => {
     expect send("a", solve("q")) == [
       `{"type":"started","call":"q"}`,
       `{"type":"proposal","call":"q","number":1,"imbalance_hours":8.50,"accounts_moved":0,"moves":[],`
         + `"territories":[{"representative":"ann","hours":28.50,"districts":["a","b","c"]},`
         + `{"representative":"bo","hours":11.50,"districts":["d"]}]}`,
+      `{"type":"proposal","call":"q","number":2,"imbalance_hours":0.50,"accounts_moved":3,`
+        + `"moves":[{"district":"c","from":"ann","to":"bo","accounts":3}],`
+        + `"territories":[{"representative":"ann","hours":20.50,"districts":["a","b"]},`
+        + `{"representative":"bo","hours":19.50,"districts":["c","d"]}]}`,
+      `{"type":"settled","call":"q"}`,
     ]
-    expect send("a", stop("q")) == [`{"type":"done","call":"q","reason":"stopped","proposals":1}`]
+    expect send("a", stop("q")) == [`{"type":"done","call":"q","reason":"stopped","proposals":2}`]
     expect gist(send("a", stop("q"))) == ["q unknown_call"]
+  })
+}
+
+test "scenarios on one connection take turns, each with its own allowance" with scenarios {
+  with_server(() => {
+    tight = solve("tight").replace(`"max_accounts_moved":5`, `"max_accounts_moved":2`)
+    expect gist(send("a", tight + "\n" + solve("loose"))) == [
+      "tight started", "tight #1 abc|d", "loose started", "loose #1 abc|d", "loose #2 ab|cd",
+      "tight settled", "loose settled",
+    ]
+  })
+}
+
+test "nothing follows a stop in the middle of a search" with scenarios {
+  with_server(() => {
+    expect gist(send("a", solve("q") + "\n" + stop("q")))
+      == ["q started", "q #1 abc|d", "q #2 ab|cd", "q stopped"]
+    expect receive("a").is_empty()
   })
 }
 

@@ -15,9 +15,16 @@ pub data Solve {
   representatives: List<RepresentativeInput>,
   max_accounts_moved: Size,
   seconds: Seconds = 30,  // how long the call stays open
+  seed: Int = 0,
 }
 
-pub type Reply = started(CallName) | proposal(Proposal) | done(Done) | error(Refusal)
+pub type Reply =
+  | started(CallName)
+  | proposal(Proposal)
+  | settled(CallName)
+  | done(Done)
+  | error(Refusal)
+
 pub Reply is Json { tag = :member("type") }
 
 pub data CallName is Json { call: Id }

@@ -11,7 +11,7 @@ const max_open_calls = 16
 
 data OpenCall { call: Call, deadline: MonotonicTime }
 
-pub type Session { calls: List<OpenCall> = [] }
+pub type Session { calls: List<OpenCall> = [] }  // in the order of their turns to search
 
 pub fn Session.new() -> Session { Session {} }
 
@@ -57,11 +57,28 @@ fn start_call(request: Solve) -> Call {
     fail Refusal { call: request.call, code: :bad_scenario, message: reason }
   }
 
-  Call.start(request.call, scenario) else fail Refusal {
+  Call.start(request.call, scenario, request.seed) else fail Refusal {
     call: request.call,
     code: :no_plan,
     message: "today's territories aren't all connected to their homes",
   }
+}
+
+// Gives the next call a round of its search.
+pub fn Session.search(edit self) -> List<Reply> {
+  position = @calls.find_where(open => not open.call.is_settled()) else return []
+  OpenCall { call: before, deadline } = @calls.remove(position)
+  call = compute(() => {
+    var after = before
+    after.advance()
+    after
+  })
+
+  var replies = List<Reply>()
+  if call.proposal_count > before.proposal_count { replies.push(:proposal(call.proposal())) }
+  if call.is_settled() { replies.push(:settled(CallName { call: call.id })) }
+  @calls.push(OpenCall { call, deadline })
+  replies
 }
 
 // Ends the calls whose time is up.
@@ -75,11 +92,10 @@ pub fn Session.expire(edit self) -> List<Reply> {
   replies
 }
 
-// How long the session can wait for a request before it has something else to do. It's none if no
-// call is open.
-pub fn Session.time_to_spare(self) -> Duration? {
-  soonest = try @calls.min_by(open => open.deadline)
-  soonest.deadline - Clock.monotonic()
+pub fn Session.is_searching(self) -> Bool { @calls.any(open => not open.call.is_settled()) }
+
+pub fn Session.next_deadline(self) -> MonotonicTime? {
+  @calls.min_by(open => open.deadline)?.deadline
 }
 
 fn Session.end(edit self, position: Size, reason: Ending) -> Reply {

@@ -1,4 +1,6 @@
-// Handles one connection: it reads each request, and sends the replies.
+// Handles one connection. It takes turns between answering requests and searching, and sends each
+// turn's replies before the next begins. So no proposal is ever made before a reply and sent after
+// it.
 import net
 import tasks
 import server/listener
@@ -6,6 +8,7 @@ import ./protocol { Refusal, Reply }
 import ./session { Session }
 
 const max_line_size = 16 << 20
+const pause_between_rounds = 5ms  // in which requests are answered
 const never_woken = tasks.Notify.new()
 
 pub const options: listener.Options = listener.Options {
@@ -17,13 +20,16 @@ pub const options: listener.Options = listener.Options {
 
 pub fn handle_connection(edit connection: listener.Connection) {
   var session = Session.new(), lines = LineReader {}
+  var next_round_at = Clock.monotonic()
   loop {
-    connection.mark_idle()
-    received = match session.time_to_spare() {
-      some(time) => lines.read_within(edit connection, time)
-      none => lines.read(edit connection)
+    if session.is_searching() and Clock.monotonic() >= next_round_at {
+      send(edit connection, session.search())
+      next_round_at = Clock.monotonic() + pause_between_rounds
     }
 
+    connection.mark_idle()
+    deadline = if session.is_searching() { next_round_at } else { session.next_deadline() }
+    received = lines.read(edit connection, deadline)
     send(edit connection, session.expire())
     if received is some(line) {
       replies = session.answer(line)
@@ -44,29 +50,25 @@ fn send(edit connection: listener.Connection, replies: [Reply]) {
 // Remembers how much of a partial line has no newline, so that a long one is scanned only once.
 type LineReader { scanned: Size = 0 }
 
-fn LineReader.read(edit self, edit connection: listener.Connection) -> List<u8> {
-  @scanned = 0
-  connection.read_line(max_line_size)
-}
-
-// Returns none if no whole line has arrived in that time.
-fn LineReader.read_within(
+// Returns none if no whole line has arrived by the deadline. Without one, the listener's idle
+// timeout applies.
+fn LineReader.read(
   edit self,
   edit connection: listener.Connection,
-  time: Duration,
+  deadline: MonotonicTime?,
 ) -> List<u8>? {
-  deadline = Clock.monotonic() + time
-  while not connection.buffered()[@scanned..].has('\n') {
+  while deadline is some(until) and not connection.buffered()[@scanned..].has('\n') {
     @scanned = connection.buffered_size()
     if @scanned > max_line_size + "\r".size { fail listener.EndReason.too_long }
-    time_left = deadline - Clock.monotonic()
+    time_left = until - Clock.monotonic()
     if time_left <= 0s { return none }
     if connection.wait_for_more_input_or(never_woken, time_left, () => false) is not :input {
       return none
     }
   }
 
-  @read(edit connection)
+  @scanned = 0
+  connection.read_line(max_line_size)
 }
 
 pub fn send_goodbye(socket: net.Conn, reason: listener.EndReason) {
