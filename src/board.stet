@@ -50,11 +50,8 @@ pub fn Board.new(scenario: Scenario, pins: [Size?], take owners: List<Size>) -> 
 }
 
 pub fn Board.score(self) -> Score {
-  Score {
-    imbalance: plan.imbalance(@workloads.size, @total_hours, @sum_of_squares),
-    accounts_moved: @accounts_moved,
-    districts_moved: @districts_moved,
-  }
+  imbalance = plan.standard_deviation(@workloads.size, @total_hours, @sum_of_squares)
+  Score(@scenario, imbalance, @accounts_moved, @districts_moved)
 }
 
 // A measure of the work done so far, which is the same on every machine.

@@ -44,7 +44,7 @@ test "any run of trades keeps the rules, the totals and the border" (seed: u16, 
     expect (trade.districts.size == 1) == maps.obeys_rules(scenario, pins, alone)
 
     board.apply(trade)
-    expect plan.check(scenario, pins, board.owners)?.score() == board.score()
+    expect plan.check(scenario, pins, board.owners)?.score(scenario) == board.score()
     for at in 0..pins.size { expect board.border.has(at) or not board.is_on_border(at) }
   }
 }

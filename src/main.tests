@@ -73,6 +73,15 @@ test "scenarios on one connection take turns, each with its own allowance" with 
   })
 }
 
+test "nobody is moved if the workloads are even enough" with scenarios {
+  with_server(() => {
+    // Today's imbalance is 8.5 hours, which is 42.5% of the mean.
+    within = solve("q").replace(`"solve",`, `"solve","tolerance_percent":42.5,`)
+    expect gist(send("a", within)) == ["q started", "q #1 abc|d", "q settled"]
+    expect gist(send("b", within.replace("42.5", "42.49"))).has("q #2 ab|cd")
+  })
+}
+
 test "nothing follows a stop in the middle of a search" with scenarios {
   with_server(() => {
     expect gist(send("a", solve("q") + "\n" + stop("q")))

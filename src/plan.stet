@@ -183,16 +183,33 @@ pub fn add_up_workloads(scenario: Scenario, owners: [Size]) -> List<Int> {
   workloads
 }
 
-// Lower is better. Balance comes first, and disruption breaks ties.
-pub data Score { imbalance: Hours, accounts_moved: Int, districts_moved: Int }
+// Lower is better, field by field. So balance comes first until it's within the tolerance, and from
+// there no account is moved just to polish it.
+pub data Score {
+  excess_imbalance: Hours,
+  accounts_moved: Int,
+  districts_moved: Int,
+  imbalance: Hours,
+}
+
 pub Score is Ordered
 
-pub fn Plan.score(self) -> Score {
-  Score {
-    imbalance: imbalance(@workloads.size, @workloads.sum(), sum_of_squares(@workloads)),
-    accounts_moved: @accounts_moved,
-    districts_moved: @districts_moved,
-  }
+pub fn Score.new(
+  scenario: Scenario,
+  imbalance: Hours,
+  accounts_moved: Int,
+  districts_moved: Int,
+) -> Score {
+  excess_imbalance = max(imbalance - scenario.tolerance, 0)
+  Score { excess_imbalance, accounts_moved, districts_moved, imbalance }
+}
+
+pub fn Plan.score(self, scenario: Scenario) -> Score {
+  Score(scenario, @imbalance(), @accounts_moved, @districts_moved)
+}
+
+pub fn Plan.imbalance(self) -> Hours {
+  standard_deviation(@workloads.size, @workloads.sum(), sum_of_squares(@workloads))
 }
 
 pub fn sum_of_squares(workloads: [Int]) -> i128 {
@@ -201,8 +218,8 @@ pub fn sum_of_squares(workloads: [Int]) -> i128 {
   total
 }
 
-// The standard deviation of `count` workloads, to the nearest hundredth of an hour.
-pub fn imbalance(count: Size, sum: Int, squares: i128) -> Hours {
+// Of `count` workloads, to the nearest hundredth of an hour.
+pub fn standard_deviation(count: Size, sum: Int, squares: i128) -> Hours {
   deviation = F64(squares * count - i128(sum) * sum).sqrt() / F64(count)
   Hours.units(deviation.round().to_int() else panic("a scenario has a representative"))
 }

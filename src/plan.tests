@@ -4,7 +4,7 @@ test "a plan shows its workloads and its disruption" {
   scenario = maps.weighted_grid(["AaaB"], 9, at => (100 * (at + 1), at + 2))
   plan = check(scenario, no_pins(scenario), drawn(["abbb"])) else panic("it obeys the rules")
   expect plan.workloads == [100, 900]
-  expect plan.score() == Score { imbalance: 4, accounts_moved: 7, districts_moved: 2 }
+  expect plan.imbalance() == 4 and plan.accounts_moved == 7 and plan.districts_moved == 2
 }
 
 test "owners that break any one rule are refused" {
@@ -30,5 +30,5 @@ test "the check accepts exactly the owners that obey the rules" {
 
 test "the largest workloads don't overflow" {
   most = 50_000 * 100_000_000
-  expect imbalance(2, most, sum_of_squares([most, 0])) == Hours.units(most / 2)
+  expect standard_deviation(2, most, sum_of_squares([most, 0])) == Hours.units(most / 2)
 }

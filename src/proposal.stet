@@ -41,7 +41,7 @@ pub fn describe(call: Id, number: Int, scenario: Scenario, plan: Plan) -> Propos
   Proposal {
     call,
     number,
-    imbalance_hours: plan.score().imbalance,
+    imbalance_hours: plan.imbalance(),
     accounts_moved: plan.accounts_moved,
     moves,
     territories,

@@ -2,7 +2,7 @@
 // is, and whose "call" says which of the connection's scenarios it's about.
 import json { Json }
 import ./proposal { Proposal }
-import ./scenario { DistrictInput, Id, RepresentativeInput }
+import ./scenario { DistrictInput, Id, Percent, RepresentativeInput }
 
 pub type Request = solve(Solve) | stop(CallName)
 pub Request is Json { tag = :member("type") }
@@ -14,7 +14,8 @@ pub data Solve {
   districts: List<DistrictInput>,
   representatives: List<RepresentativeInput>,
   max_accounts_moved: Size,
-  seconds: Seconds = 30,  // how long the call stays open
+  tolerance_percent: Percent = 1,  // of the mean workload
+  seconds: Seconds = 30,           // how long the call stays open
   seed: Int = 0,
 }
 

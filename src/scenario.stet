@@ -13,6 +13,7 @@ pub type Id = Text
 pub type Hours = Decimal(2)
 pub type VisitHours = Hours where 0 <= it <= 1_000_000
 pub type Accounts = Int where 0 <= it <= 1_000_000
+pub type Percent = Decimal(2) where 0 <= it <= 100
 
 pub data DistrictInput is Json {
   id: Id,
@@ -38,6 +39,7 @@ pub type Scenario {
   pub readonly districts: List<District>,
   pub readonly representatives: List<Representative>,
   pub readonly max_accounts_moved: Size,
+  pub readonly tolerance: Hours,  // an imbalance up to this counts as even
 }
 
 pub data InvalidScenario { reason: Text }
@@ -46,6 +48,7 @@ pub fn Scenario.new(
   districts: [DistrictInput],
   representatives: [RepresentativeInput],
   max_accounts_moved: Size,
+  tolerance_percent: Percent = 0,
 ) -> Scenario {
   check_sizes(districts, representatives)
   district_positions = positions("district", districts.map(district => district.id))
@@ -83,7 +86,13 @@ pub fn Scenario.new(
       else refuse("representative {person.id} has an unknown home, {person.home}"),
   })
 
-  Scenario { districts: numbered, representatives: people, max_accounts_moved }
+  tolerance = share_of_mean_workload(numbered, people.size, tolerance_percent)
+  Scenario { districts: numbered, representatives: people, max_accounts_moved, tolerance }
+}
+
+fn share_of_mean_workload(districts: [District], people: Size, share: Percent) -> Hours {
+  total: Hours = districts.sum(district => district.hours)
+  total.mul_div(share.units, 100 * 100 * people, :down) else panic("a share is at most the total")
 }
 
 pub fn Scenario.todays_owners(self) -> List<Size> { @districts.map(district => district.owner) }

@@ -2,7 +2,7 @@
 //
 // A trade's cost is what it adds to the squared workloads, plus a price for each account that it
 // moves. A pass begins with a high price, so the moves that do the most good are made first. Each
-// stage then lowers the price if some of the allowance is left, and raises it if not.
+// stage then lowers the price, or raises it if the allowance is spent or the workloads are even.
 import random { Rng }
 import ./board { Board, Effect, Trade }
 import ./plan { Plan, Score }
@@ -35,7 +35,7 @@ pub fn Search.is_settled(self) -> Bool { @fruitless_passes >= fruitless_passes_t
 pub fn Search.advance(edit self, scenario: Scenario, pins: [Size?], best: Plan) -> List<Size>? {
   var pass = @pass.take() else @begin_pass(scenario, best)
   var board = Board(scenario, pins, pass.owners)
-  var record = Record { owners: pass.owners, score: best.score() }
+  var record = Record { owners: pass.owners, score: best.score(scenario) }
   while pass.stage < stages_per_pass and board.effort() < effort_per_round {
     if pass.choose_trade(edit board, edit @rng, scenario.max_accounts_moved) is some(trade) {
       board.apply(trade)
@@ -53,7 +53,7 @@ pub fn Search.advance(edit self, scenario: Scenario, pins: [Size?], best: Plan) 
     @fruitless_passes += 1
   }
 
-  if record.score == best.score() { return none }
+  if record.score == best.score(scenario) { return none }
   @fruitless_passes = 0
   record.owners
 }
@@ -64,7 +64,7 @@ fn Search.begin_pass(edit self, scenario: Scenario, best: Plan) -> Pass {
   count = F64(scenario.districts.size)
   mean_hours = F64(best.workloads.sum()) / count
   mean_charge = F64(scenario.districts.sum(district => district.accounts)) / count + district_charge
-  gap = F64(best.score().imbalance.units) + mean_hours
+  gap = F64(best.imbalance().units) + mean_hours
   Pass {
     owners: best.owners,
     price: (1.0 + 4.0 * mean_hours * gap) / mean_charge,
@@ -103,7 +103,8 @@ fn Pass.count_try(edit self, board: Board, allowance: Size) {
   @stage += 1
   @tries = 0
   is_nearly_spent = F64(board.accounts_moved) >= 0.98 * F64(allowance)
-  @price *= if is_nearly_spent { 1.1 } else { 0.85 }
+  is_even = board.score().excess_imbalance == 0
+  @price *= if is_nearly_spent or is_even { 1.1 } else { 0.85 }
 }
 
 // The best owners that a round has seen. Listing what has changed since saves copying them all at

@@ -7,7 +7,7 @@ fn settle(scenario: Scenario, pins: [Size?]) -> Plan {
   while not search.is_settled() {
     owners = search.advance(scenario, pins, best) else continue
     found = plan.check(scenario, pins, owners) else panic("the search broke a rule")
-    expect found.score() < best.score()
+    expect found.score(scenario) < best.score(scenario)
     best = found
   }
 
@@ -18,8 +18,8 @@ test "on a small map, the search finds the best plan that there is" {
   scenario = maps.small_map(each(0..500))
   pins = no_pins(scenario)
   scores = maps.every_assignment(scenario)
-    .filter_map(owners => plan.check(scenario, pins, owners)?.score())
-  expect scores.min() == settle(scenario, pins).score()
+    .filter_map(owners => plan.check(scenario, pins, owners)?.score(scenario))
+  expect scores.min() == settle(scenario, pins).score(scenario)
 }
 
 test "work is passed along a chain of territories" {
@@ -29,8 +29,8 @@ test "work is passed along a chain of territories" {
 
 test "a generous allowance isn't spent for nothing" {
   scenario = grid(["Aaaaaab", "aaaaaab", "aaaaaab", "aaaaaaB"], 1_000)
-  expect settle(scenario, no_pins(scenario)).score()
-    == Score { imbalance: 0, accounts_moved: 10, districts_moved: 10 }
+  expect settle(scenario, no_pins(scenario)).score(scenario)
+    == Score { excess_imbalance: 0, imbalance: 0, accounts_moved: 10, districts_moved: 10 }
 }
 
 test "with no allowance, only districts without accounts move" {

@@ -53,6 +53,7 @@ fn Session.solve(edit self, request: Solve) -> List<Reply> {
 fn start_call(request: Solve) -> Call {
   scenario = Scenario(
     request.districts, request.representatives, request.max_accounts_moved,
+    request.tolerance_percent,
   ) catch InvalidScenario { reason } {
     fail Refusal { call: request.call, code: :bad_scenario, message: reason }
   }
