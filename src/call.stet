@@ -1,18 +1,30 @@
 // One scenario in progress. Every proposal comes from `latest`, which always obeys the rules.
-import ./plan { Plan }
+import ./plan { Plan, honors }
 import ./proposal { Proposal }
 import ./scenario { Id, Scenario }
 import ./search { Search }
+
+const max_earlier_plans = 32
 
 pub type Call {
   pub readonly id: Id,
   pub readonly scenario: Frozen<Scenario>,
   pub readonly pins: List<Size?>,  // who each district is pinned to
   pub readonly latest: Frozen<Plan>,
+  pub readonly earlier: List<Frozen<Plan>> = [],  // the first proposal, and the most recent
   pub readonly proposal_count: Int = 1,
   search: Search,
 }
-  claim @latest.value.is_valid(@scenario.value, @pins)
+  claim @latest.value.is_valid(@scenario.value) and honors(@pins, @latest.owners)
+  claim every past in @earlier { past.value.is_valid(@scenario.value) }
+  claim every method { @id == old @id and identical(@scenario, old @scenario) }
+  // A pin is never dropped or changed.
+  claim every method {
+    @pins.size == (old @pins).size
+      and every at, pin in old @pins { pin is none or @pins[at] == pin }
+  }
+
+pub type PinError = pinned_to_another | home_of_another | no_plan
 
 // Returns none if there's no plan to start from.
 pub fn Call.start(id: Id, take scenario: Scenario, seed: Int) -> Call? {
@@ -27,11 +39,64 @@ pub fn Call.is_settled(self) -> Bool { @search.is_settled() }
 
 // Searches for a round, and makes a new proposal if that finds a better plan.
 pub fn Call.advance(edit self) {
-  claim @id == old @id and @scenario == old @scenario and @pins == old @pins
+  claim @pins == old @pins
 
   owners = @search.advance(@scenario.value, @pins, @latest.value) else return
   better = plan.check(@scenario.value, @pins, owners) else panic("trades keep the rules")
-  @latest = Frozen.of(better)
+  @propose(Frozen.of(better))
+}
+
+// Pins a district for the rest of the call. If the latest proposal gives it to someone else, this
+// makes a new one, so a pin is only accepted with a plan in hand that honors it.
+pub fn Call.pin(edit self, district: Size, person: Size) {
+  require district < @pins.size
+  claim if succeeds { @pins == (old @pins).with_item_at(district, person) }
+  claim if fails { identical(self, old self) }
+
+  // A manager can always hold on to something that a remembered proposal shows.
+  claim if (old @latest).owners[district] == person { succeeds }
+  claim every past in old @earlier {
+    if honors(old @pins, past.owners) and past.owners[district] == person { succeeds }
+  }
+
+  if @latest.owners[district] == person {
+    @pins[district] = person
+    @search.respect_pin(district, person)
+    return
+  }
+
+  if @pins[district] is not none { fail PinError.pinned_to_another }
+  if @scenario.representatives.any(other => other.home == district) {
+    fail PinError.home_of_another
+  }
+
+  var pins = @pins
+  pins[district] = person
+  replacement = @plan_for(pins) else fail PinError.no_plan
+  @propose(replacement)
+  @pins = pins
+  @search.start_over()
+}
+
+// Returns the best plan to be had at once that honors these pins.
+fn Call.plan_for(self, pins: [Size?]) -> Frozen<Plan>? {
+  claim if result is some(found) {
+    found.value.is_valid(@scenario.value) and honors(pins, found.owners)
+  }
+
+  claim if result is none {
+    every past in @earlier { not honors(pins, past.owners) }
+  }
+
+  candidates = @earlier.filter(past => plan.keeps_pins(pins, past.owners))
+  candidates.min_by(candidate => candidate.value.score(@scenario.value))
+}
+
+fn Call.propose(edit self, take next: Frozen<Plan>) {
+  proved require next.value.is_valid(@scenario.value) and honors(@pins, next.owners)
+
+  if @earlier.size == max_earlier_plans { @earlier.remove(1) }
+  @earlier.push(replace(edit @latest, next))
   @proposal_count += 1
 }
 

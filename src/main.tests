@@ -1,7 +1,9 @@
 // These tests run the real main on a simulated network and clock.
 import json
+import tasks
 import server/scenarios { checkpoint, send_sigterm, wait, write_bytes }
-import ./protocol { Reply }
+import ./protocol { Pin, Reply, Request }
+import ./scenario { Id }
 
 fn with_server(scene: fn()) {
   scenarios.run(main, settings: ["--listen", "127.0.0.1:8090"], scene)
@@ -28,6 +30,10 @@ fn solve(call: Str) -> Text {
   ].join("")
 }
 
+fn pin(call: Id, district: Id, representative: Id? = none) -> Text {
+  json.encode(Request.pin(Pin { call, district, representative }))
+}
+
 fn stop(call: Str) -> Text { `{"type":"stop","call":"` + call + `"}` }
 
 // Shortens each reply to its call and its gist. A proposal's gist is its number and its
@@ -39,6 +45,8 @@ fn gist(lines: [Text]) -> List<Text> {
       territories = reply.territories.map(territory => territory.districts.join(""))
       "{reply.call} #{reply.number} {territories.join("|")}"
     }
+    :pinned(reply) =>
+      "{reply.call} pinned {reply.district} {reply.representative} #{reply.proposal}"
     :settled(reply) => "{reply.call} settled"
     :done(reply) => "{reply.call} {reply.reason.name}"
     :error(reply) => "{reply.call else "-"} {reply.code.name}"
@@ -79,6 +87,50 @@ test "nobody is moved if the workloads are even enough" with scenarios {
     within = solve("q").replace(`"solve",`, `"solve","tolerance_percent":42.5,`)
     expect gist(send("a", within)) == ["q started", "q #1 abc|d", "q settled"]
     expect gist(send("b", within.replace("42.5", "42.49"))).has("q #2 ab|cd")
+  })
+}
+
+test "a pin during a search takes a district back to today's owner" with scenarios {
+  with_server(() => {
+    lines = send("a", solve("q") + "\n" + `{"type":"pin","call":"q","district":"c"}`)
+    expect gist(lines)
+      == ["q started", "q #1 abc|d", "q #2 ab|cd", "q pinned c ann #3", "q #3 abc|d", "q settled"]
+    expect lines[3]
+      == `{"type":"pinned","call":"q","district":"c","representative":"ann","proposal":3}`
+  })
+}
+
+test "a pin that can't be honored is refused, and leaves the proposal standing" with scenarios {
+  with_server(() => {
+    _ = send("a", solve("q"))
+    expect gist(send("a", pin("q", "z"))) == ["q bad_pin"]
+    expect gist(send("a", pin("q", "b", "zed"))) == ["q bad_pin"]
+    expect gist(send("a", pin("q", "a", "bo"))) == ["q bad_pin"]
+    expect gist(send("a", pin("other", "b"))) == ["other unknown_call"]
+    for _ in 0..2 {
+      expect gist(send("a", pin("q", "c", "bo"))) == ["q pinned c bo #2"]
+    }
+
+    expect gist(send("a", pin("q", "c"))) == ["q bad_pin"]
+
+    _ = send("a", solve("r") + "\n" + pin("r", "c"))
+    expect gist(send("a", pin("r", "b", "bo"))) == ["r no_plan"]
+    expect gist(send("a", pin("r", "b"))) == ["r pinned b ann #3"]
+  })
+}
+
+test "managers who pin at the same time don't affect each other's calls" with scenarios {
+  with_server(() => {
+    people: List<Id> = ["ann", "bo"]
+    replies = simulate(only: [], () => tasks.map(people, person => {
+      gist(send(person, [solve("q"), solve("r"), pin("q", "c", person)].join("\n")))
+    }))
+
+    expect replies[0].last_where(line => line.starts_with("q #"))?.ends_with("abc|d") == true
+    expect replies[1].last_where(line => line.starts_with("q #")) == "q #2 ab|cd"
+    for lines in replies {
+      expect lines.last_where(line => line.starts_with("r #")) == "r #2 ab|cd"
+    }
   })
 }
 

@@ -9,11 +9,11 @@ pub type Plan {
   pub readonly districts_moved: Int,
 }
 
-pub spec fn Plan.is_valid(self, scenario: Scenario, pins: [Size?]) -> Bool {
+// Pins are left to `honors`, since they change while a plan is kept.
+pub spec fn Plan.is_valid(self, scenario: Scenario) -> Bool {
   has_one_owner_each(scenario, @owners)
     and keeps_homes(scenario, @owners)
     and is_connected(scenario, @owners)
-    and honors(pins, @owners)
     and @accounts_moved == moved_accounts(scenario, @owners, @owners.size)
     and @accounts_moved <= scenario.max_accounts_moved
     and are_workloads(scenario, @owners, @workloads)
@@ -88,16 +88,13 @@ pub spec fn workload(scenario: Scenario, owners: [Size], person: Int, count: Int
 
 // Returns none if these owners break a rule.
 pub fn check(scenario: Scenario, pins: [Size?], take owners: List<Size>) -> Plan? {
-  claim if result is some(plan) { plan.owners == owners and plan.is_valid(scenario, pins) }
+  claim if result is some(plan) { plan.owners == owners and plan.is_valid(scenario) }
+  claim if result is not none { honors(pins, owners) }
 
-  if owners.size != scenario.districts.size or pins.size != owners.size { return none }
+  if owners.size != scenario.districts.size or not keeps_pins(pins, owners) { return none }
   if owners.any(owner => owner >= scenario.representatives.size) { return none }
   for position, person in scenario.representatives {
     if owners[person.home] != position { return none }
-  }
-
-  for district, pin in pins {
-    if pin is some(person) and owners[district] != person { return none }
   }
 
   if steps_from_home(scenario, owners).any(steps => steps is none) { return none }
@@ -107,6 +104,17 @@ pub fn check(scenario: Scenario, pins: [Size?], take owners: List<Size>) -> Plan
   workloads = add_up_workloads(scenario, owners)
   districts_moved = count_districts_moved(scenario, owners)
   Plan { owners, workloads, accounts_moved, districts_moved }
+}
+
+pub fn keeps_pins(pins: [Size?], owners: [Size]) -> Bool {
+  claim result == honors(pins, owners)
+
+  if pins.size != owners.size { return false }
+  for district, pin in pins {
+    if pin is some(person) and owners[district] != person { return false }
+  }
+
+  true
 }
 
 // Returns how far each district is from its owner's home, within that territory. It's none for a

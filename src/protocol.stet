@@ -4,7 +4,7 @@ import json { Json }
 import ./proposal { Proposal }
 import ./scenario { DistrictInput, Id, Percent, RepresentativeInput }
 
-pub type Request = solve(Solve) | stop(CallName)
+pub type Request = solve(Solve) | pin(Pin) | stop(CallName)
 pub Request is Json { tag = :member("type") }
 
 pub type Seconds = Int where 1 <= it <= 3_600
@@ -19,9 +19,13 @@ pub data Solve {
   seed: Int = 0,
 }
 
+// With no representative, the district is pinned to today's owner.
+pub data Pin { call: Id, district: Id, representative: Id? = none }
+
 pub type Reply =
   | started(CallName)
   | proposal(Proposal)
+  | pinned(Pinned)
   | settled(CallName)
   | done(Done)
   | error(Refusal)
@@ -32,12 +36,16 @@ pub data CallName is Json { call: Id }
 pub data Done { call: Id, reason: Ending, proposals: Int }
 pub type Ending = time_up | stopped
 
+// `proposal` is the number of the proposal that now stands. If it's a new one, it's sent next.
+pub data Pinned { call: Id, district: Id, representative: Id, proposal: Int }
+
 // A refusal that names no call is about the whole connection, and is the last thing sent on it.
 pub data Refusal { call: Id? = none, code: Code, message: Text }
 
 pub type Code =
   | bad_request
   | bad_scenario
+  | bad_pin
   | no_plan
   | call_in_use
   | unknown_call

@@ -40,6 +40,8 @@ pub type Scenario {
   pub readonly representatives: List<Representative>,
   pub readonly max_accounts_moved: Size,
   pub readonly tolerance: Hours,  // an imbalance up to this counts as even
+  pub readonly district_positions: Map<Text, Size>,
+  pub readonly representative_positions: Map<Text, Size>,
 }
 
 pub data InvalidScenario { reason: Text }
@@ -87,7 +89,14 @@ pub fn Scenario.new(
   })
 
   tolerance = share_of_mean_workload(numbered, people.size, tolerance_percent)
-  Scenario { districts: numbered, representatives: people, max_accounts_moved, tolerance }
+  Scenario {
+    districts: numbered,
+    representatives: people,
+    max_accounts_moved,
+    tolerance,
+    district_positions,
+    representative_positions,
+  }
 }
 
 fn share_of_mean_workload(districts: [District], people: Size, share: Percent) -> Hours {

@@ -31,6 +31,14 @@ pub fn Search.new(seed: Int) -> Search { Search { rng: random.new(seed) } }
 // Whether the search has stopped finding anything better.
 pub fn Search.is_settled(self) -> Bool { @fruitless_passes >= fruitless_passes_to_settle }
 
+// Abandons the pass in progress if it has given a newly pinned district to someone else.
+pub fn Search.respect_pin(edit self, district: Size, person: Size) {
+  if @pass is some(pass) and pass.owners[district] != person { @pass = none }
+}
+
+// Begins again with quick passes, for when the best plan has been replaced.
+pub fn Search.start_over(edit self) { self = Search { rng: @rng } }
+
 // Runs one round, and returns owners that score better than `best`, if it comes across any.
 pub fn Search.advance(edit self, scenario: Scenario, pins: [Size?], best: Plan) -> List<Size>? {
   var pass = @pass.take() else @begin_pass(scenario, best)

@@ -3,8 +3,8 @@
 import cores
 import server/config
 import server/listener
-import ./call { Call }
-import ./protocol { CallName, Done, Ending, Refusal, Reply, Solve }
+import ./call { Call, PinError }
+import ./protocol { CallName, Code, Done, Ending, Pin, Pinned, Refusal, Reply, Solve }
 import ./scenario { Id, InvalidScenario, Scenario }
 
 const max_open_calls = 16
@@ -22,6 +22,7 @@ pub fn Session.answer(edit self, line: [u8]) -> List<Reply> {
 fn Session.carry_out(edit self, line: [u8]) -> List<Reply> {
   match compute(() => protocol.parse(line)) {
     :solve(request) => @solve(request)
+    :pin(request) => @pin(request)
     :stop(request) => [@end(@position(request.call), :stopped)]
   }
 }
@@ -63,6 +64,49 @@ fn start_call(request: Solve) -> Call {
     code: :no_plan,
     message: "today's territories aren't all connected to their homes",
   }
+}
+
+fn Session.pin(edit self, request: Pin) -> List<Reply> {
+  position = @position(request.call)
+  before = @calls[position].call
+  (district, person) = look_up(before.scenario.value, request)
+  call = compute(() => {
+    var after = before
+    after.pin(district, person) catch e {
+      (code, message) = explain(e)
+      fail Refusal { call: request.call, code, message: "can't pin {request.district}: {message}" }
+    }
+
+    after
+  })
+
+  var replies: List<Reply> = [
+    :pinned(Pinned {
+      call: call.id,
+      district: request.district,
+      representative: call.scenario.representatives[person].id,
+      proposal: call.proposal_count,
+    }),
+  ]
+  if call.proposal_count > before.proposal_count { replies.push(:proposal(call.proposal())) }
+  @calls[position].call = call
+  replies
+}
+
+// Returns the positions of a pin's district and representative.
+fn look_up(scenario: Scenario, pin: Pin) -> (Size, Size) {
+  district = scenario.district_positions.get(pin.district)
+    else fail Refusal { call: pin.call, code: :bad_pin, message: "unknown district {pin.district}" }
+  id = pin.representative else return (district, scenario.districts[district].owner)
+  person = scenario.representative_positions.get(id)
+    else fail Refusal { call: pin.call, code: :bad_pin, message: "unknown representative {id}" }
+  (district, person)
+}
+
+table explain(error: PinError) -> (Code, Str) {
+  :pinned_to_another => (:bad_pin, "it's pinned to someone else")
+  :home_of_another   => (:bad_pin, "it's someone else's home")
+  :no_plan           => (:no_plan, "no plan was found that keeps the other pins and the allowance")
 }
 
 // Gives the next call a round of its search.

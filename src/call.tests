@@ -1,0 +1,44 @@
+import ./maps { drawn, grid }
+
+type Step = search | pin(district: u8, person: u8)
+
+fn start(scenario: Scenario) -> Call { Call.start("q", scenario, 0) else panic("there's a plan") }
+
+test "every proposal obeys the rules and the pins so far" (seed: u16, steps: List<Step>) {
+  scenario = maps.small_map(seed)
+  var call = start(scenario), acknowledged = maps.no_pins(scenario)
+  for step in steps {
+    match step {
+      :search => call.advance()
+      :pin(any_district, any_person) => {
+        district = any_district % scenario.districts.size
+        person = any_person % scenario.representatives.size
+        call.pin(district, person) catch _ { continue }
+        acknowledged[district] = person
+      }
+    }
+
+    expect maps.obeys_rules(scenario, acknowledged, call.latest.owners)
+  }
+}
+
+// The map is large enough that a pass takes several rounds.
+test "pins hold when they arrive in the middle of a pass" {
+  rows = List.filled_by(40, row => match row {
+    0 => "A" + "a".repeat(299)
+    39 => "B" + "b".repeat(299)
+    else => "a".repeat(300)
+  })
+
+  scenario = grid(rows.map(row => row[..]), 6_000)
+  var call = start(scenario), acknowledged = maps.no_pins(scenario)
+  for round in 0..8 {
+    call.advance()
+    expect plan.keeps_pins(acknowledged, call.latest.owners)
+    for district in round..scenario.districts.size by 101 {
+      person = call.latest.owners[district]
+      call.pin(district, person)
+      acknowledged[district] = person
+    }
+  }
+}
