@@ -1,6 +1,7 @@
 // One scenario in progress. Every proposal comes from `latest`, which always obeys the rules.
 import ./plan { Plan, honors }
 import ./proposal { Proposal }
+import ./repair
 import ./scenario { Id, Scenario }
 import ./search { Search }
 
@@ -31,7 +32,7 @@ pub fn Call.start(id: Id, take scenario: Scenario, seed: Int) -> Call? {
   claim if result is some(call) { call.scenario.value == scenario }
 
   pins = List<Size?>.filled(scenario.districts.size, none)
-  first = try plan.check(scenario, pins, scenario.todays_owners())
+  first = try mended_plan(scenario, pins, scenario.todays_owners())
   Call { id, scenario: Frozen.of(scenario), pins, latest: Frozen.of(first), search: Search(seed) }
 }
 
@@ -90,6 +91,12 @@ fn Call.plan_for(self, pins: [Size?]) -> Frozen<Plan>? {
 
   candidates = @earlier.filter(past => plan.keeps_pins(pins, past.owners))
   candidates.min_by(candidate => candidate.value.score(@scenario.value))
+}
+
+fn mended_plan(scenario: Scenario, pins: [Size?], take owners: List<Size>) -> Plan? {
+  claim if result is some(found) { found.is_valid(scenario) and honors(pins, found.owners) }
+
+  plan.check(scenario, pins, repair.mend(scenario, pins, owners))
 }
 
 fn Call.propose(edit self, take next: Frozen<Plan>) {

@@ -134,6 +134,15 @@ test "managers who pin at the same time don't affect each other's calls" with sc
   })
 }
 
+test "today's territories are mended first, if the allowance covers that" with scenarios {
+  with_server(() => {
+    homeless = solve("q").replace(`"owner":"bo"`, `"owner":"ann"`)
+    expect gist(send("a", homeless.replace(`moved":5`, `moved":0`))) == ["q no_plan"]
+    expect gist(send("a", homeless.replace(`moved":5`, `moved":3`)))
+      == ["q started", "q #1 abc|d", "q settled"]
+  })
+}
+
 test "nothing follows a stop in the middle of a search" with scenarios {
   with_server(() => {
     expect gist(send("a", solve("q") + "\n" + stop("q")))

@@ -1,5 +1,6 @@
 // What a manager asks about: the districts, who has them today, and how much may change.
 // Districts and representatives have ids on the wire, and go by their positions everywhere else.
+import graph { Graph }
 import json { Json }
 
 const max_districts = 50_000
@@ -88,6 +89,7 @@ pub fn Scenario.new(
       else refuse("representative {person.id} has an unknown home, {person.home}"),
   })
 
+  check_for_islands(numbered, people)
   tolerance = share_of_mean_workload(numbered, people.size, tolerance_percent)
   Scenario {
     districts: numbered,
@@ -117,6 +119,16 @@ fn check_sizes(districts: [DistrictInput], representatives: [RepresentativeInput
 
   if districts.sum(district => district.neighbors.size) > max_listed_neighbors {
     refuse("at most {max_listed_neighbors} neighbors may be listed in all")
+  }
+}
+
+fn check_for_islands(districts: [District], representatives: [Representative]) {
+  borders = Graph.of(districts, (edges, district) => {
+    for neighbor in district.neighbors { edges.add(neighbor) }
+  })
+
+  if borders.reached(representatives.map(person => Int(person.home))).find(false) is some(island) {
+    refuse("district {districts[island].id} can't be reached from any home")
   }
 }
 

@@ -26,6 +26,7 @@ test "a scenario that contradicts itself is refused, with the id that's at fault
   expect refusal([district("a", [], "zed")], [ann]) == "district a has an unknown owner, zed"
   expect refusal([district("a", ["z"])], [ann]) == "district a has an unknown neighbor, z"
   expect refusal([district("a", ["a"])], [ann]) == "district a lists itself as a neighbor"
+  expect refusal([a, district("b", [])], [ann]) == "district b can't be reached from any home"
 }
 
 test "an empty or oversized scenario is refused" {

@@ -62,7 +62,7 @@ fn start_call(request: Solve) -> Call {
   Call.start(request.call, scenario, request.seed) else fail Refusal {
     call: request.call,
     code: :no_plan,
-    message: "today's territories aren't all connected to their homes",
+    message: "no way was found to connect today's territories to their homes within the allowance",
   }
 }
 

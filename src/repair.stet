@@ -1,0 +1,45 @@
+// Bends a set of territories until they fit the rules. It's a quick attempt that can fail, so what
+// it returns has to go through plan.check.
+import ./board { Board }
+import ./plan
+import ./scenario { Scenario }
+
+pub fn mend(scenario: Scenario, pins: [Size?], take owners: List<Size>) -> List<Size> {
+  for position, person in scenario.representatives { owners[person.home] = position }
+  adopt_stranded(scenario, edit owners)
+  undo_excess_moves(scenario, pins, owners)
+}
+
+// Gives each district that's cut off from its owner's home to the nearest territory.
+fn adopt_stranded(scenario: Scenario, edit owners: List<Size>) {
+  var is_joined = plan.steps_from_home(scenario, owners).map(steps => steps is not none)
+  var queue = Deque<Size>()
+  for district in 0..owners.size {
+    if is_joined[district] { queue.push_back(district) }
+  }
+
+  while queue.pop_front() is some(district) {
+    for neighbor in scenario.districts[district].neighbors {
+      if is_joined[neighbor] { continue }
+      is_joined[neighbor] = true
+      owners[neighbor] = owners[district]
+      queue.push_back(neighbor)
+    }
+  }
+}
+
+// Trades districts back to today's owners, until the allowance is met or no more can go back.
+fn undo_excess_moves(scenario: Scenario, pins: [Size?], take owners: List<Size>) -> List<Size> {
+  var board = Board(scenario, pins, owners), queue = Deque<Size>()
+  for district in 0..scenario.districts.size { queue.push_back(district) }
+  while board.accounts_moved > scenario.max_accounts_moved and queue.pop_front() is some(district) {
+    trade = board.offer(district, scenario.districts[district].owner) else continue
+    if trade.effect.districts_moved >= 0 or trade.effect.accounts_moved > 0 { continue }
+    board.apply(trade)
+    for returned in trade.districts {
+      for neighbor in scenario.districts[returned].neighbors { queue.push_back(neighbor) }
+    }
+  }
+
+  board.owners
+}

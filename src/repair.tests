@@ -1,0 +1,22 @@
+import ./maps { drawn, grid, no_pins }
+
+test "a district that's cut off joins the territory around it" {
+  scenario = grid(["Aabb", "abba", "abbB"], 9)
+  expect mend(scenario, no_pins(scenario), scenario.todays_owners())
+    == drawn(["aabb", "abbb", "abbb"])
+}
+
+test "a home goes back to the person who lives there" {
+  scenario = grid(["AabB"], 9)
+  expect mend(scenario, no_pins(scenario), drawn(["aaaa"])) == drawn(["aaab"])
+}
+
+test "just enough moves are undone to meet the allowance" {
+  scenario = grid(["AbbbbbB"], 2)
+  expect mend(scenario, no_pins(scenario), drawn(["aaaaaab"])) == drawn(["aaabbbb"])
+}
+
+test "territories that obey the rules are left alone" (seed: u16) {
+  scenario = maps.small_map(seed)
+  expect mend(scenario, no_pins(scenario), scenario.todays_owners()) == scenario.todays_owners()
+}
