@@ -89,7 +89,13 @@ fn Call.plan_for(self, pins: [Size?]) -> Frozen<Plan>? {
     every past in @earlier { not honors(pins, past.owners) }
   }
 
-  candidates = @earlier.filter(past => plan.keeps_pins(pins, past.owners))
+  var candidates = @earlier.filter(past => plan.keeps_pins(pins, past.owners))
+  for owners in [copy @latest.owners, @scenario.value.todays_owners()] {
+    if mended_plan(@scenario.value, pins, owners) is some(mended) {
+      candidates.push(Frozen.of(mended))
+    }
+  }
+
   candidates.min_by(candidate => candidate.value.score(@scenario.value))
 }
 

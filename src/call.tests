@@ -1,3 +1,4 @@
+import random
 import ./maps { drawn, grid }
 
 type Step = search | pin(district: u8, person: u8)
@@ -41,4 +42,42 @@ test "pins hold when they arrive in the middle of a pass" {
       acknowledged[district] = person
     }
   }
+}
+
+test "pins to today's owners are never refused" (seed: u16, districts: List<u8>) {
+  scenario = maps.small_map(seed)
+  var call = start(scenario)
+  for any_district in districts {
+    call.advance()
+    district = any_district % scenario.districts.size
+    call.pin(district, scenario.districts[district].owner)
+  }
+}
+
+// Whether some plan honors a set of pins is an NP-hard question, so a larger map may have misses.
+test "on these small maps, every pin that some plan could honor is accepted" {
+  var possible = 0, accepted = 0
+  for seed in 0..1_000 {
+    scenario = maps.small_map(seed)
+    var call = start(scenario), rng = random.new(seed)
+    valid = maps.every_assignment(scenario)
+      .filter(owners => maps.obeys_rules(scenario, call.pins, owners))
+    for _ in 0..6 {
+      call.advance()
+      district = rng.below(scenario.districts.size)
+      person = rng.below(scenario.representatives.size)
+      if call.latest.owners[district] == person { continue }
+      if not valid.any(
+        owners => owners[district] == person and plan.keeps_pins(call.pins, owners)
+      ) {
+        continue
+      }
+
+      possible += 1
+      call.pin(district, person) catch _ { continue }
+      accepted += 1
+    }
+  }
+
+  expect possible > 100 and accepted == possible
 }

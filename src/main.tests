@@ -100,6 +100,16 @@ test "a pin during a search takes a district back to today's owner" with scenari
   })
 }
 
+test "a pin can give a district to someone who was never offered it" with scenarios {
+  with_server(() => {
+    _ = send("a", solve("q"))
+    expect gist(send("a", pin("q", "b", "bo"))) == ["q pinned b bo #3", "q #3 a|bcd", "q settled"]
+
+    _ = send("a", solve("r").replace(`moved":5`, `moved":4`))
+    expect gist(send("a", pin("r", "b", "bo"))) == ["r no_plan"]
+  })
+}
+
 test "a pin that can't be honored is refused, and leaves the proposal standing" with scenarios {
   with_server(() => {
     _ = send("a", solve("q"))

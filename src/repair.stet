@@ -1,11 +1,13 @@
 // Bends a set of territories until they fit the rules. It's a quick attempt that can fail, so what
 // it returns has to go through plan.check.
 import ./board { Board }
+import ./corridors
 import ./plan
 import ./scenario { Scenario }
 
 pub fn mend(scenario: Scenario, pins: [Size?], take owners: List<Size>) -> List<Size> {
   for position, person in scenario.representatives { owners[person.home] = position }
+  owners = corridors.join_pins(scenario, pins, owners)
   adopt_stranded(scenario, edit owners)
   undo_excess_moves(scenario, pins, owners)
 }

@@ -20,3 +20,20 @@ test "territories that obey the rules are left alone" (seed: u16) {
   scenario = maps.small_map(seed)
   expect mend(scenario, no_pins(scenario), scenario.todays_owners()) == scenario.todays_owners()
 }
+
+test "a distant pin gets a corridor through the fewest accounts" {
+  scenario =
+    maps.weighted_grid(["Abbb", "bbbb", "bbbB"], 9, at => (100, if at == 1 { 50 } else { 1 }))
+  var pins = no_pins(scenario)
+  pins[5] = 0
+  expect mend(scenario, pins, scenario.todays_owners()) == drawn(["abbb", "aabb", "bbbb"])
+}
+
+test "a corridor goes around another pin's only way home" {
+  scenario = grid(["aaaa", "abaa", "Abaa", "aBaa"], 99)
+  var pins = no_pins(scenario)
+  pins[5] = 1
+  pins[10] = 0
+  expect mend(scenario, pins, drawn(["bbbb", "bbbb", "abbb", "abbb"]))
+    == drawn(["aaab", "abab", "abab", "abbb"])
+}
