@@ -8,6 +8,7 @@ import ./protocol { Refusal, Reply }
 import ./session { Session }
 
 const max_line_size = 16 << 20
+const max_unanswered_size = 4 * max_line_size
 const pause_between_rounds = 5ms  // in which requests are answered
 const never_woken = tasks.Notify.new()
 
@@ -41,9 +42,12 @@ pub fn handle_connection(edit connection: listener.Connection) {
   }
 }
 
+// Keeps reading as it sends, since a client may write several large scenarios before it reads.
 fn send(edit connection: listener.Connection, replies: [Reply]) {
-  for reply in replies { connection.send(reply.line()) }
-  connection.flush()
+  for reply in replies {
+    connection.send_while_reading(reply.line(), max_unanswered_size)
+  }
+
   connection.mark_idle()
 }
 

@@ -1,0 +1,233 @@
+#!/usr/bin/env python3
+"""Runs the built server on real sockets, and checks every proposal against the spec's rules."""
+import json
+import os
+import random
+import socket
+import statistics
+import subprocess
+import time
+from concurrent.futures import ThreadPoolExecutor
+
+PORT = int(os.environ["PORT"])
+
+
+def grid(width, height):
+    """Returns each district's neighbors, as the other shapes do."""
+    return [
+        [
+            b * width + a
+            for a, b in [(x - 1, y), (x + 1, y), (x, y - 1), (x, y + 1)]
+            if 0 <= a < width and 0 <= b < height
+        ]
+        for y in range(height)
+        for x in range(width)
+    ]
+
+
+def hubs(count, hub_count):
+    """Each of the first few districts borders all of the rest."""
+    return [range(hub_count, count) if at < hub_count else range(hub_count) for at in range(count)]
+
+
+def make_scenario(neighbors, people, share_allowed, id_size=1, seed=1):
+    """Grows territories outward from random homes, which leaves them very uneven."""
+    rng = random.Random(seed)
+    count = len(neighbors)
+
+    def name(prefix, number):
+        return f"{prefix}{number}".ljust(id_size, "_")
+
+    homes = rng.sample(range(count), people)
+    owners = {home: person for person, home in enumerate(homes)}
+    queue = list(homes)
+    for at in queue:
+        for other in neighbors[at]:
+            if other not in owners:
+                owners[other] = owners[at]
+                queue.append(other)
+
+    districts = [
+        {
+            "id": name("d", at),
+            "neighbors": [name("d", other) for other in neighbors[at] if other < at],
+            "hours": rng.randrange(1, 80) / 2,
+            "accounts": rng.randrange(1, 10),
+            "owner": name("r", owners[at]),
+        }
+        for at in range(count)
+    ]
+    return {
+        "districts": districts,
+        "representatives": [
+            {"id": name("r", person), "home": name("d", home)} for person, home in enumerate(homes)
+        ],
+        "max_accounts_moved": int(share_allowed * sum(d["accounts"] for d in districts)),
+    }
+
+
+def connect():
+    return socket.create_connection(("127.0.0.1", PORT), timeout=120)
+
+
+def encode(kind, call, **fields):
+    request = {"type": kind, "call": call, **fields}
+    return json.dumps(request, separators=(",", ":")).encode() + b"\n"
+
+
+class Call:
+    """One scenario, on a connection of its own."""
+
+    def __init__(self, scenario):
+        self.scenario = scenario
+        self.districts = {d["id"]: d for d in scenario["districts"]}
+        self.neighbors = {d["id"]: set(d["neighbors"]) for d in scenario["districts"]}
+        for district in scenario["districts"]:
+            for other in district["neighbors"]:
+                self.neighbors[other].add(district["id"])
+        self.pins = {}
+        self.latest = None
+        self.socket = connect()
+        self.lines = self.socket.makefile("rb")
+        self.send("solve", seconds=600, **scenario)
+        self.read_until("started")
+        self.first = self.read_until("proposal")
+
+    def send(self, kind, **fields):
+        self.socket.sendall(encode(kind, "q", **fields))
+
+    def read_until(self, *kinds):
+        while True:
+            reply = json.loads(self.lines.readline())
+            if reply["type"] == "proposal":
+                self.check(reply)
+                self.latest = reply
+            if reply["type"] in kinds:
+                return reply
+            assert reply["type"] in ("proposal", "settled"), reply
+
+    def pin(self, district, representative):
+        self.send("pin", district=district, representative=representative)
+        reply = self.read_until("pinned", "error")
+        if reply["type"] == "error":
+            assert reply["code"] in ("no_plan", "bad_pin"), reply
+            return False
+        self.pins[district] = representative
+        if reply["proposal"] == self.latest["number"]:
+            self.check(self.latest)
+        else:
+            assert self.read_until("proposal")["number"] == reply["proposal"]
+        return True
+
+    def stop(self):
+        self.send("stop")
+        assert self.read_until("done")["proposals"] == self.latest["number"]
+
+    def check(self, proposal):
+        territories = proposal["territories"]
+        owners = {d: t["representative"] for t in territories for d in t["districts"]}
+        assert owners.keys() == self.districts.keys()
+        assert sum(len(t["districts"]) for t in territories) == len(owners)
+        assert self.pins.items() <= owners.items()
+
+        for territory, person in zip(territories, self.scenario["representatives"], strict=True):
+            assert territory["representative"] == person["id"]
+            unreached = set(territory["districts"])
+            assert territory["hours"] == sum(self.districts[d]["hours"] for d in unreached)
+            unreached.remove(person["home"])
+            queue = [person["home"]]
+            for district in queue:
+                queue.extend(self.neighbors[district] & unreached)
+                unreached -= self.neighbors[district]
+            assert not unreached
+
+        moves = [
+            {"district": name, "from": d["owner"], "to": owners[name], "accounts": d["accounts"]}
+            for name, d in self.districts.items()
+            if owners[name] != d["owner"]
+        ]
+        assert proposal["moves"] == moves
+        assert proposal["accounts_moved"] == sum(move["accounts"] for move in moves)
+        assert proposal["accounts_moved"] <= self.scenario["max_accounts_moved"]
+        deviation = statistics.pstdev(t["hours"] for t in territories)
+        assert abs(proposal["imbalance_hours"] - deviation) < 0.00501
+
+
+def undo_moves(scenario, pin_count):
+    """Pins moved districts back to today's owners while the search runs, which always succeeds."""
+    call = Call(scenario)
+    moves = call.read_until("proposal")["moves"]
+    assert call.latest["imbalance_hours"] < call.first["imbalance_hours"]
+    for move in random.Random(1).choices(moves, k=pin_count):
+        assert call.pin(move["district"], move["from"])
+    call.stop()
+
+
+def test_most_districts_and_representatives_with_longest_ids():
+    undo_moves(make_scenario(grid(250, 200), 1000, 0.1, id_size=64), 1)
+
+
+def test_most_neighbors():
+    undo_moves(make_scenario(hubs(50_000, 20), 10, 0.5), 1)
+
+
+def test_longest_chain():
+    undo_moves(make_scenario(grid(50_000, 1), 2, 1), 1)
+
+
+def test_evens_out_a_region():
+    call = Call(make_scenario(grid(50, 20), 8, 0.1))
+    call.read_until("settled")
+    mean = statistics.mean(territory["hours"] for territory in call.latest["territories"])
+    assert call.first["imbalance_hours"] > 0.3 * mean
+    assert call.latest["imbalance_hours"] <= 0.01 * mean
+    call.stop()
+
+
+def test_many_managers_pin_at_random():
+    def manage(seed):
+        rng = random.Random(seed)
+        call = Call(make_scenario(grid(20, 20), 6, 0.5, seed=seed))
+        accepted = [call.pin(f"d{rng.randrange(400)}", f"r{rng.randrange(6)}") for _ in range(40)]
+        assert any(accepted)
+        call.stop()
+
+    with ThreadPoolExecutor(20) as pool:
+        list(pool.map(manage, range(20)))
+
+
+def test_several_large_scenarios_sent_before_reading():
+    scenario = make_scenario(grid(250, 200), 1000, 0.1, id_size=64)
+    with connect() as client, client.makefile("rb") as lines:
+        for call in "abcd":
+            client.sendall(encode("solve", call, **scenario))
+        for line in lines:
+            assert not line.startswith(b'{"type":"error"'), line
+            if line == encode("started", "d"):
+                return
+    raise AssertionError("the connection was closed")
+
+
+def test_line_over_the_limit():
+    call = Call(make_scenario(grid(5, 5), 2, 0.1))
+    call.socket.sendall(b" " * (17 << 20))
+    assert call.read_until("error")["code"] == "too_long"
+
+
+def main():
+    command = [os.environ["PROGRAM"], "--listen", f"127.0.0.1:{PORT}"]
+    with subprocess.Popen(command, stdout=subprocess.PIPE) as server:
+        try:
+            assert server.stdout.readline().startswith(b"listening on ")
+            for name, test in globals().items():
+                if name.startswith("test_"):
+                    started = time.monotonic()
+                    test()
+                    print(f"{name}: {time.monotonic() - started:.1f}s", flush=True)
+        finally:
+            server.terminate()
+    assert server.returncode == 0
+
+
+if __name__ == "__main__":
+    main()
