@@ -54,7 +54,8 @@ test "pins to today's owners are never refused" (seed: u16, districts: List<u8>)
   }
 }
 
-// Whether some plan honors a set of pins is an NP-hard question, so a larger map may have misses.
+// Whether some plan honors a set of pins is an NP-hard question, so other maps can have misses. The
+// first is at seed 2004, where a district that the pin cuts off would need a corridor of its own.
 test "on these small maps, every pin that some plan could honor is accepted" {
   var possible = 0, accepted = 0
   for seed in 0..1_000 {

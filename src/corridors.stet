@@ -52,6 +52,8 @@ fn Corridors.new(scenario: Scenario, pins: [Size?], take owners: List<Size>) -> 
 fn Corridors.join(edit self, pinned: Size, is_lifeline: [Bool]) -> Bool {
   scenario = @scenario
   person = @owners[pinned]
+
+  // allow(slow-guard): there is only one start to check
   @search.start([graph.Step { to: pinned, cost: 0 }])
   while @search.next() is some((district, _)) {
     if @is_secured[district] {
@@ -89,16 +91,18 @@ fn Corridors.secure(edit self, end: Size, person: Size) {
 }
 
 // Marks one shortest way home from each pinned district that has one.
-fn lifelines(scenario: Scenario, pins: [Size?], owners: [Size], steps: [Size?]) -> List<Bool> {
+pub fn lifelines(scenario: Scenario, pins: [Size?], owners: [Size], steps: [Size?]) -> List<Bool> {
   var is_lifeline = List.filled(owners.size, false)
   for pinned, pin in pins {
     if pin is none { continue }
+    person = owners[pinned]  // not who it's pinned to, if it was walled in
     var district: Size = pinned
     while not is_lifeline[district] and steps[district] is some(distance) and distance > 0 {
       is_lifeline[district] = true
       neighbors = scenario.districts[district].neighbors
-      district = neighbors.first_where(next => pin == owners[next] and steps[next] == distance - 1)
-        else panic("a district is reached from one that's nearer home")
+      district = neighbors.first_where(
+        next => owners[next] == person and steps[next] == distance - 1
+      ) else panic("a district is reached from one that's nearer home")
     }
   }
 

@@ -175,6 +175,16 @@ def test_longest_chain():
     undo_moves(make_scenario(grid(50_000, 1), 2, 1), 1)
 
 
+def test_pin_whose_long_corridor_is_over_the_allowance():
+    scenario = make_scenario(grid(25_000, 2), 2, 0.001)
+    scenario["representatives"] = [{"id": "r0", "home": "d0"}, {"id": "r1", "home": "d25000"}]
+    for at, district in enumerate(scenario["districts"]):
+        district.update(owner="r0" if at == 0 else "r1", accounts=1 if at < 25_000 else 9)
+    call = Call(scenario)
+    assert not call.pin("d24999", "r0")
+    call.stop()
+
+
 def test_evens_out_a_region():
     call = Call(make_scenario(grid(50, 20), 8, 0.1))
     call.read_until("settled")
