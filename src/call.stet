@@ -114,6 +114,7 @@ fn Call.propose(edit self, take next: Frozen<Plan>) {
 }
 
 pub fn Call.proposal(self) -> Proposal {
+  claim result.shows(@scenario.value, @latest.value)
   claim result.accounts_moved <= @scenario.max_accounts_moved
 
   proposal.describe(@id, @proposal_count, @scenario.value, @latest.value)

@@ -15,8 +15,40 @@ pub data Proposal is Json {
 pub data Move { district: Id, from: Id, to: Id, accounts: Int }
 pub data Territory { representative: Id, hours: Hours, districts: List<Id> }
 
+pub spec fn Proposal.shows(self, scenario: Scenario, plan: Plan) -> Bool {
+  @accounts_moved == plan.accounts_moved
+    and are_territories(scenario, plan, @territories, plan.owners.size)
+}
+
+// Whether these are the plan's territories, as far as its first `count` districts.
+pub spec fn are_territories(
+  scenario: Scenario,
+  plan: Plan,
+  territories: [Territory],
+  count: Int,
+) -> Bool {
+  territories.size == scenario.representatives.size and every person, territory in territories {
+    territory.representative == scenario.representatives[person].id
+      and plan.workloads.get(person) == territory.hours.units
+      and territory.districts == ids_owned_by(scenario, plan.owners, person, count)
+  }
+}
+
+pub spec fn ids_owned_by(scenario: Scenario, owners: [Size], person: Int, count: Int) -> [Id] {
+  decreases count
+
+  if count <= 0 { return [] }
+  before = ids_owned_by(scenario, owners, person, count - 1)
+  if count <= scenario.districts.size and owners.get(count - 1) == person {
+    before + [scenario.districts[count - 1].id]
+  } else {
+    before
+  }
+}
+
 pub fn describe(call: Id, number: Int, scenario: Scenario, plan: Plan) -> Proposal {
-  claim result.accounts_moved == plan.accounts_moved
+  require plan.owners.size == scenario.districts.size
+  claim result.shows(scenario, plan)
 
   people = scenario.representatives
   var moves = List<Move>()
@@ -27,6 +59,8 @@ pub fn describe(call: Id, number: Int, scenario: Scenario, plan: Plan) -> Propos
   })
 
   for at, district in scenario.districts {
+    invariant are_territories(scenario, plan, territories, at)
+
     owner = plan.owners[at]
     territories[owner].districts.push(district.id)
     if owner == district.owner { continue }
