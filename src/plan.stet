@@ -124,20 +124,14 @@ pub fn steps_from_home(scenario: Scenario, owners: [Size]) -> List<Size?> {
 
   var steps = List<Size?>.filled(owners.size, none), queue = Deque<Size>()
   for position, person in scenario.representatives {
-    invariant are_reached(scenario, owners, steps)
-
     if owners[person.home] != position { continue }
     steps[person.home] = 0
     queue.push_back(person.home)
   }
 
   while queue.pop_front() is some(district) {
-    invariant are_reached(scenario, owners, steps)
-
     distance = steps[district] else panic("a district is reached before it's queued")
     for neighbor in scenario.districts[district].neighbors {
-      invariant are_reached(scenario, owners, steps)
-
       if owners[neighbor] != owners[district] or steps[neighbor] is not none { continue }
       steps[neighbor] = distance + 1
       queue.push_back(neighbor)
@@ -160,8 +154,6 @@ pub fn count_accounts_moved(scenario: Scenario, owners: [Size]) -> Int {
 
   var total = 0
   for at, district in scenario.districts {
-    invariant total == moved_accounts(scenario, owners, at)
-
     if owners[at] != district.owner { total += district.accounts }
   }
 

@@ -127,6 +127,7 @@ fn check_for_islands(districts: [District], representatives: [Representative]) {
     for neighbor in district.neighbors { edges.add(neighbor) }
   })
 
+  // allow(slow-guard): it runs once for each scenario
   if borders.reached(representatives.map(person => Int(person.home))).find(false) is some(island) {
     refuse("district {districts[island].id} can't be reached from any home")
   }
