@@ -231,6 +231,28 @@ test "a silent client is dropped after a minute" with scenarios {
   })
 }
 
+test "the minute of silence starts when the last call ends" with scenarios {
+  with_server(() => {
+    _ = send("a", solve("q").replace(`"solve",`, `"solve","seconds":300,`))
+    wait(330s)
+    expect gist(receive("a")) == ["q time_up"]
+    wait(30s)
+    expect gist(receive("a")) == ["- idle"]
+  })
+}
+
+test "a client that stalls in the middle of a line is dropped, even with a call open"
+    with scenarios {
+  with_server(() => {
+    _ = exchange(
+      "a",
+      solve("q").replace(`"solve",`, `"solve","seconds":300,`) + "\n" + stop("q")[..9],
+    )
+    wait(61s)
+    expect gist(receive("a")) == ["- idle"]
+  })
+}
+
 test "a shutdown tells the client, and doesn't wait for it" with scenarios {
   with_server(() => {
     _ = send("a", solve("q"))
