@@ -1,3 +1,76 @@
 # Sales Territory Balancer
 
-A TCP server that redraws connected sales territories to even out workload.
+A TCP server that redraws connected sales territories to even out workload. It streams proposals as it finds them, each with the accounts that it moves, and accepts pins while it searches.
+
+    stet build
+    tmp/main --listen 127.0.0.1:9000
+
+There's no sign-in or encryption, so keep it on a trusted network. Nothing is saved. To try it from bash:
+
+    exec 3<>/dev/tcp/127.0.0.1/9000
+    cat examples/north.jsonl >&3
+    sed '/"done"/q' <&3
+
+That proposes giving district c to Bo, and then takes it back when c is pinned to Ann.
+
+## Protocol
+
+Each message is a JSON object on one line. Its `type` says what it is, and its `call` is a name that you choose for the scenario. Several calls can be open on one connection, and their replies interleave. Closing the connection, or just its sending side, ends them.
+
+| You send | Fields |
+|-|-|
+| `solve` | `districts`: each has an `id`, its `neighbors`, visit `hours`, today's `owner` and optionally its number of `accounts` (1). Listing a border on one side is enough. |
+| | `representatives`: each has an `id` and a `home` district. |
+| | `max_accounts_moved`: the allowance, counted from today's owners. |
+| | Optionally `seconds` for the call to stay open (30), `tolerance_percent` (1) and a `seed` for the search (0). |
+| `pin` | `district`, and optionally `representative` (today's owner). A pin lasts for the rest of the call. |
+| `stop` | None. It ends the call early. |
+
+| You receive | Meaning |
+|-|-|
+| `started` | The scenario is accepted. Proposal 1 follows, which is today's territories, mended if they break the rules. |
+| `proposal` | A whole plan, which replaces the one before. |
+| `pinned` | The pin holds from here on. It has the `district`, the `representative` and the number of the `proposal` that now stands. If that's a new one, it comes next. |
+| `settled` | The search has stopped finding anything better. You can still pin, or stop. |
+| `done` | The call is over. It has a `reason` (`time_up` or `stopped`) and the number of `proposals`. |
+| `error` | A request was refused, and nothing changed. It has a `code` and a `message`. If it has no `call`, the connection then closes. |
+
+A proposal looks like this, on one line:
+
+    {"type":"proposal","call":"north","number":2,"imbalance_hours":0.50,"accounts_moved":3,
+     "moves":[{"district":"c","from":"ann","to":"bo","accounts":3}],
+     "territories":[{"representative":"ann","hours":20.50,"districts":["a","b"]},
+                    {"representative":"bo","hours":19.50,"districts":["c","d"]}]}
+
+`imbalance_hours` is the standard deviation of the territories' hours. The search lowers it until it's within `tolerance_percent` of the mean workload, and from there looks for plans that move fewer accounts. Each proposal is better than the last in that sense, unless a pin forced it.
+
+| Error code | Cause |
+|-|-|
+| `bad_request` | The line isn't JSON, or a field is missing, unknown or out of range. |
+| `bad_scenario` | An id is repeated or unknown, a district borders itself or can't be reached from any home, or the scenario is empty or too large. |
+| `bad_pin` | An id is unknown, or the district is someone else's home or pinned to someone else. |
+| `no_plan` | No plan was found that obeys the rules, for this scenario or with this pin. |
+| `call_in_use`, `unknown_call` | That call is already open, or isn't. |
+| `busy` | The connection has too many calls open, or the server is full. |
+| `too_long`, `idle`, `shutting_down` | These end the connection. |
+
+A connection may have 16 calls open, for up to 3,600 seconds each, and a line may have 16 MiB. A scenario may have 50,000 districts, 1,000 representatives and 1,000,000 listed neighbors. A district may have up to 1,000,000 accounts and as many hours, to two decimal places. An id has 1 to 64 bytes.
+
+## What's proved, and what isn't
+
+**Checked on every plan.** The search and the repairs only suggest owners, and aren't proved. Each suggestion goes through a check before it's proposed. It's proved that the check passes nothing that breaks these rules, and that a call's current plan never does:
+- Each district has exactly one representative.
+- Each territory is connected and includes its representative's home.
+- No more accounts move than allowed.
+- Each pinned district is with the representative that it's pinned to.
+
+**Also proved:**
+- A call never drops or changes a pin that it has accepted, and a refused one leaves it as it was.
+- A call doesn't refuse a pin that agrees with its current plan, or with a remembered plan that honors the other pins.
+- A proposal lists exactly the current plan's territories, with their true hours and the true number of accounts moved.
+
+**Only tested:** turning a request into a scenario or a pin, writing replies and keeping them in order, keeping calls apart, a proposal's `moves` and `imbalance_hours`, that the check passes every valid plan, that nothing panics, and how good the plans are. The search matches an exhaustive one on 500 small maps, but needn't find the best plan in general. test/largest.py rechecks the rules on what the built server sends, at the largest sizes.
+
+## Code
+
+A request goes from src/talk.stet (the connection) through session.stet (its calls) to call.stet (one scenario and its pins). plan.stet has the rules and the check. search.stet and repair.stet suggest plans, by making the trades in board.stet.
