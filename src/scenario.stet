@@ -44,6 +44,57 @@ pub type Scenario {
   pub readonly district_positions: Map<Text, Size>,
   pub readonly representative_positions: Map<Text, Size>,
 }
+  // An id leads to the one district or representative that has it.
+  claim every at, district in @districts { @district_positions.get(district.id) == at }
+  claim every id, at in @district_positions { at < @districts.size and @districts[at].id == id }
+  claim every at, person in @representatives { @representative_positions.get(person.id) == at }
+  claim every id, at in @representative_positions {
+    at < @representatives.size and @representatives[at].id == id
+  }
+  claim every district in @districts { district.owner < @representatives.size }
+  claim every person in @representatives { person.home < @districts.size }
+
+// Whether these are the districts and representatives that the manager sent, in the same order.
+pub spec fn Scenario.is_as_sent(
+  self,
+  districts: [DistrictInput],
+  representatives: [RepresentativeInput],
+) -> Bool {
+  @districts.size == districts.size
+    and @representatives.size == representatives.size
+    and every at, sent in districts {
+      district = @districts[at]
+      district.id == sent.id
+        and district.hours == sent.hours
+        and district.accounts == sent.accounts
+        and @representatives[district.owner].id == sent.owner
+        and are_borders(districts, at, district.neighbors)
+    }
+    and every at, sent in representatives {
+      person = @representatives[at]
+      person.id == sent.id and @districts[person.home].id == sent.home
+    }
+}
+
+pub spec fn are_borders(districts: [DistrictInput], here: Int, neighbors: [Size]) -> Bool {
+  every there: Size {
+    neighbors.has(there) == (lists(districts, here, there) or lists(districts, there, here))
+  }
+}
+
+// Whether the district at one position names the one at another as its neighbor.
+pub spec fn lists(districts: [DistrictInput], here: Int, there: Int) -> Bool {
+  0 <= here < districts.size
+    and 0 <= there < districts.size
+    and districts[here].neighbors.has(districts[there].id)
+}
+
+// Whether the tolerance is this share of the mean workload, rounded down to a hundredth of an hour.
+pub spec fn Scenario.tolerates(self, share: Percent) -> Bool {
+  total = @districts.sum(district => district.hours.units)
+  @representatives.size > 0
+    and @tolerance.units == total * share.units / (10_000 * @representatives.size)
+}
 
 pub data InvalidScenario { reason: Text }
 
@@ -53,35 +104,30 @@ pub fn Scenario.new(
   max_accounts_moved: Size,
   tolerance_percent: Percent = 0,
 ) -> Scenario {
+  claim if succeeds {
+    result.is_as_sent(districts, representatives)
+      and result.max_accounts_moved == max_accounts_moved
+      and result.tolerates(tolerance_percent)
+  }
+
   check_sizes(districts, representatives)
   district_positions = positions("district", districts.map(district => district.id))
   representative_positions = positions("representative", representatives.map(person => person.id))
   _ = positions("home", representatives.map(person => person.home))
 
-  var numbered = districts.map(district => District {
-    id: district.id,
-    neighbors: [],
-    hours: district.hours,
-    accounts: district.accounts,
-    owner: representative_positions.get(district.owner)
-      else refuse("district {district.id} has an unknown owner, {district.owner}"),
+  owners = districts.map(district => {
+    representative_positions.get(district.owner)
+      else refuse("district {district.id} has an unknown owner, {district.owner}")
   })
 
-  // A border that either side lists runs both ways.
-  for here, district in districts {
-    for id in district.neighbors {
-      there = district_positions.get(id)
-        else refuse("district {district.id} has an unknown neighbor, {id}")
-      if there == here { refuse("district {id} lists itself as a neighbor") }
-      numbered[here].neighbors.push(there)
-      numbered[there].neighbors.push(here)
-    }
-  }
-
-  for edit district in numbered {
-    district.neighbors.sort()
-    district.neighbors.dedup()
-  }
+  borders = find_borders(districts, district_positions)
+  numbered = List.filled_by(districts.size, at => District {
+    id: districts[at].id,
+    neighbors: borders[at],
+    hours: districts[at].hours,
+    accounts: districts[at].accounts,
+    owner: owners[at],
+  })
 
   people = representatives.map(person => Representative {
     id: person.id,
@@ -99,6 +145,55 @@ pub fn Scenario.new(
     district_positions,
     representative_positions,
   }
+}
+
+// Returns each district's neighbors. A border that either side lists runs both ways.
+fn find_borders(districts: [DistrictInput], positions: Map<Text, Size>) -> List<List<Size>> {
+  proved require every at, district in districts { positions.get(district.id) == at }
+  proved require every id, at in positions { at < districts.size and districts[at].id == id }
+  claim if succeeds {
+    result.size == districts.size
+      and every here, neighbors in result { are_borders(districts, here, neighbors) }
+  }
+
+  var borders = List.filled(districts.size, List<Size>())
+  for here, district in districts {
+    invariant every a, neighbors in borders {
+      every b: Size {
+        neighbors.has(b)
+          == (a < here and lists(districts, a, b) or b < here and lists(districts, b, a))
+      }
+    }
+
+    for count, id in district.neighbors {
+      invariant every a, neighbors in borders {
+        every b: Size {
+          neighbors.has(b)
+            == (a < here and lists(districts, a, b)
+              or b < here and lists(districts, b, a)
+              or a == here
+                and b < districts.size
+                and district.neighbors[..count].has(districts[b].id)
+              or b == here and district.neighbors[..count].has(districts[a].id))
+        }
+      }
+
+      there = positions.get(id) else refuse("district {district.id} has an unknown neighbor, {id}")
+      if there == here { refuse("district {id} lists itself as a neighbor") }
+      borders[here].push(there)
+      borders[there].push(here)
+    }
+  }
+
+  borders.map(neighbors => without_repeats(neighbors))
+}
+
+fn without_repeats(take neighbors: List<Size>) -> List<Size> {
+  claim every district: Size { result.has(district) == neighbors.has(district) }
+
+  neighbors.sort()
+  neighbors.dedup()
+  neighbors
 }
 
 fn share_of_mean_workload(districts: [District], people: Size, share: Percent) -> Hours {
@@ -135,6 +230,11 @@ fn check_for_islands(districts: [District], representatives: [Representative]) {
 
 // Returns each id's position in the list, and refuses one that's repeated.
 fn positions(kind: Str, ids: [Id]) -> Map<Text, Size> {
+  claim if succeeds {
+    every at, id in ids { result.get(id) == at }
+      and every id, at in result { at < ids.size and ids[at] == id }
+  }
+
   var found = Map<Text, Size>()
   for position, id in ids {
     if found.has(id) { refuse("{kind} {id} is listed twice") }
