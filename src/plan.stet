@@ -16,6 +16,7 @@ pub spec fn Plan.is_valid(self, scenario: Scenario) -> Bool {
     and is_connected(scenario, @owners)
     and @accounts_moved == moved_accounts(scenario, @owners, @owners.size)
     and @accounts_moved <= scenario.max_accounts_moved
+    and @districts_moved == moved_districts(scenario, @owners, @owners.size)
     and are_workloads(scenario, @owners, @workloads)
 }
 
@@ -66,6 +67,12 @@ pub spec fn moved_accounts(scenario: Scenario, owners: [Size], count: Int) -> In
     } else {
       0
     }
+  })
+}
+
+pub spec fn moved_districts(scenario: Scenario, owners: [Size], count: Int) -> Int {
+  range_list(0, count).count(at => {
+    scenario.districts.get(at) is some(district) and owners.get(at) != district.owner
   })
 }
 
@@ -161,6 +168,8 @@ pub fn count_accounts_moved(scenario: Scenario, owners: [Size]) -> Int {
 }
 
 pub fn count_districts_moved(scenario: Scenario, owners: [Size]) -> Int {
+  claim result == moved_districts(scenario, owners, scenario.districts.size)
+
   var total = 0
   for at, district in scenario.districts {
     if owners[at] != district.owner { total += 1 }
@@ -209,10 +218,40 @@ pub fn Plan.score(self, scenario: Scenario) -> Score {
 }
 
 pub fn Plan.imbalance(self) -> Hours {
+  claim is_imbalance(@workloads, result.units)
+
+  proof spread_from_sums(@workloads, @workloads.size, @workloads.sum())
   standard_deviation(@workloads.size, @workloads.sum(), sum_of_squares(@workloads))
 }
 
+// Whether this is the standard deviation of the workloads, to the nearest hundredth of an hour.
+// To stay in whole numbers, each distance from the mean is multiplied by the count.
+pub spec fn is_imbalance(workloads: [Int], hundredths: Int) -> Bool {
+  count = workloads.size
+  is_nearest_root(hundredths, spread(workloads, count, workloads.sum()), count * count * count)
+}
+
+pub spec fn spread(workloads: [Int], count: Int, total: Int) -> Int {
+  workloads.sum(hours => (count * hours - total) * (count * hours - total))
+}
+
+// Whether the square root of a fraction rounds to `root`. A half rounds up.
+pub spec fn is_nearest_root(root: Int, numerator: Int, denominator: Int) -> Bool {
+  root >= 0
+    and (root == 0 or (2 * root - 1) * (2 * root - 1) * denominator <= 4 * numerator)
+    and 4 * numerator < (2 * root + 1) * (2 * root + 1) * denominator
+}
+
+proof fn spread_from_sums(workloads: [Int], count: Int, total: Int) {
+  claim spread(workloads, count, total)
+    == count * count * workloads.sum(hours => hours * hours)
+      - 2 * count * total * workloads.sum()
+      + workloads.size * total * total
+}
+
 pub fn sum_of_squares(workloads: [Int]) -> i128 {
+  claim result == workloads.sum(hours => hours * hours)
+
   var total: i128 = 0
   for hours in workloads { total += i128(hours) * hours }
   total
@@ -220,6 +259,16 @@ pub fn sum_of_squares(workloads: [Int]) -> i128 {
 
 // Of `count` workloads, to the nearest hundredth of an hour.
 pub fn standard_deviation(count: Size, sum: Int, squares: i128) -> Hours {
-  deviation = F64(squares * count - i128(sum) * sum).sqrt() / F64(count)
-  Hours.units(deviation.round().to_int() else panic("a scenario has a representative"))
+  claim is_nearest_root(result.units, squares * count - sum * sum, count * count)
+
+  scaled_variance = squares * count - i128(sum) * sum
+  estimate = F64(scaled_variance).sqrt() / F64(count)
+  var root: Int = Size(estimate.round().to_int() else panic("a scenario has a representative"))
+
+  // A float can round the wrong way when the answer is very near a half.
+  while root > 0 and square((2 * root - 1) * count) > 4 * scaled_variance { root -= 1 }
+  while square((2 * root + 1) * count) <= 4 * scaled_variance { root += 1 }
+  Hours.units(root)
 }
+
+fn square(number: Int) -> i128 { i128(number) * number }

@@ -32,3 +32,14 @@ test "the largest workloads don't overflow" {
   most = 50_000 * 100_000_000
   expect standard_deviation(2, most, sum_of_squares([most, 0])) == Hours.units(most / 2)
 }
+
+// The exact deviation is a shade under 2,230,602,684.845 hours, which floats alone round up.
+test "an imbalance is rounded exactly, even among huge workloads" {
+  workloads = [971_265_543_467, 976_030_989_868, 500_483_979_042]
+  expect standard_deviation(3, workloads.sum(), sum_of_squares(workloads))
+    == Hours.units(223_060_268_484)
+}
+
+test "an imbalance of exactly half a hundredth rounds up" {
+  expect standard_deviation(2, 1, sum_of_squares([1, 0])) == Hours.units(1)
+}

@@ -1,6 +1,6 @@
 // A plan as a manager sees it, with ids in place of positions.
 import json { Json }
-import ./plan { Plan }
+import ./plan { Plan, is_imbalance, moved_accounts }
 import ./scenario { Hours, Id, Scenario }
 
 pub data Proposal is Json {
@@ -17,7 +17,25 @@ pub data Territory { representative: Id, hours: Hours, districts: List<Id> }
 
 pub spec fn Proposal.shows(self, scenario: Scenario, plan: Plan) -> Bool {
   @accounts_moved == plan.accounts_moved
+    and is_imbalance(plan.workloads, @imbalance_hours.units)
     and are_territories(scenario, plan, @territories, plan.owners.size)
+    and are_moves(scenario, plan.owners, @moves, plan.owners.size)
+}
+
+// Whether these are the changes of owner among the first `count` districts, each once and in order.
+pub spec fn are_moves(scenario: Scenario, owners: [Size], moves: [Move], count: Int) -> Bool {
+  decreases count
+
+  if count <= 0 { return moves.is_empty() }
+  district = scenario.districts.get(count - 1) else return false
+  owner = owners.get(count - 1) else return false
+  if owner == district.owner { return are_moves(scenario, owners, moves, count - 1) }
+  moves.last() is some(move)
+    and move.district == district.id
+    and move.from == scenario.representatives.get(district.owner)?.id
+    and move.to == scenario.representatives.get(owner)?.id
+    and move.accounts == district.accounts
+    and are_moves(scenario, owners, moves[..moves.size - 1], count - 1)
 }
 
 // Whether these are the plan's territories, as far as its first `count` districts.
@@ -48,7 +66,12 @@ pub spec fn ids_owned_by(scenario: Scenario, owners: [Size], person: Int, count:
 
 pub fn describe(call: Id, number: Int, scenario: Scenario, plan: Plan) -> Proposal {
   require plan.owners.size == scenario.districts.size
-  claim result.shows(scenario, plan)
+  claim result.call == call and result.number == number and result.shows(scenario, plan)
+
+  // A manager who carries out the moves disrupts no more customers than the proposal says.
+  claim if plan.is_valid(scenario) {
+    result.moves.sum(move => move.accounts) == result.accounts_moved
+  }
 
   people = scenario.representatives
   var moves = List<Move>()
@@ -60,6 +83,8 @@ pub fn describe(call: Id, number: Int, scenario: Scenario, plan: Plan) -> Propos
 
   for at, district in scenario.districts {
     invariant are_territories(scenario, plan, territories, at)
+    invariant are_moves(scenario, plan.owners, moves, at)
+    invariant moves.sum(move => move.accounts) == moved_accounts(scenario, plan.owners, at)
 
     owner = plan.owners[at]
     territories[owner].districts.push(district.id)
