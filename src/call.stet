@@ -14,6 +14,7 @@ pub type Call {
   pub readonly latest: Frozen<Plan>,
   pub readonly earlier: List<Frozen<Plan>> = [],  // the first proposal, and the most recent
   pub readonly proposal_count: Int = 1,
+  pub readonly replaced: ProofOnly<List<Frozen<Plan>>> = proof_only([]),  // all before the latest
   search: Search,
 }
   claim @latest.value.is_valid(@scenario.value) and honors(@pins, @latest.owners)
@@ -23,6 +24,17 @@ pub type Call {
   claim every method {
     @pins.size == (old @pins).size
       and every at, pin in old @pins { pin is none or @pins[at] == pin }
+  }
+  // Each change of plan is a new proposal, with the next number.
+  claim @proposal_count == @replaced.size + 1
+  claim every method {
+    @replaced == old @replaced and @latest == old @latest
+      or @replaced == old @replaced + [old @latest]
+  }
+  // It remembers its first proposal and the 31 before the latest.
+  claim @earlier.size == min(@replaced.size, 32)
+  claim every at, past in @earlier {
+    past == @replaced[if at == 0 { 0 } else { @replaced.size - @earlier.size + at }]
   }
 
 pub type PinError = pinned_to_another | home_of_another | no_plan
@@ -56,8 +68,16 @@ pub fn Call.pin(edit self, district: Size, person: Size) {
 
   // A manager can always hold on to something that a remembered proposal shows.
   claim if (old @latest).owners[district] == person { succeeds }
-  claim every past in old @earlier {
-    if honors(old @pins, past.owners) and past.owners[district] == person { succeeds }
+  claim every at, past in old @replaced {
+    is_remembered = at == 0 or at >= (old @replaced).size - 31
+    if is_remembered and honors(old @pins, past.owners) and past.owners[district] == person {
+      succeeds
+    }
+  }
+
+  spec forgotten = @replaced.size - @earlier.size
+  prove every at, past in @replaced {
+    if at == 0 { past == @earlier[0] } else if at > forgotten { past == @earlier[at - forgotten] }
   }
 
   if @latest.owners[district] == person {
@@ -109,6 +129,7 @@ fn Call.propose(edit self, take next: Frozen<Plan>) {
   proved require next.value.is_valid(@scenario.value) and honors(@pins, next.owners)
 
   if @earlier.size == max_earlier_plans { @earlier.remove(1) }
+  @replaced = proof_only(@replaced + [@latest])
   @earlier.push(replace(edit @latest, next))
   @proposal_count += 1
 }

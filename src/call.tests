@@ -82,3 +82,13 @@ test "on these small maps, every pin that some plan could honor is accepted" {
 
   expect possible > 100 and accepted == possible
 }
+
+// Each pin takes one more district along the row, so proposal n gives Ann n districts.
+test "a call remembers its first proposal and the 31 before the latest" {
+  var call = start(grid(["A" + "b".repeat(50) + "B"], 99))
+  for district in 1..=40 { call.pin(district, 0) }
+
+  expect call.proposal_count == 41
+  remembered = call.earlier.map(past => past.owners.count(owner => owner == 0))
+  expect remembered == [1] + List.filled_by(31, at => 10 + at)
+}
