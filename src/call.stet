@@ -1,5 +1,5 @@
 // One scenario in progress. Every proposal comes from `latest`, which always obeys the rules.
-import ./plan { Plan, honors }
+import ./plan { Plan, honors, obeys_rules_today }
 import ./proposal { Proposal }
 import ./repair
 import ./scenario { Id, Scenario }
@@ -36,15 +36,26 @@ pub type Call {
   claim every at, past in @earlier {
     past == @replaced[if at == 0 { 0 } else { @replaced.size - @earlier.size + at }]
   }
+  // If today's territories obey the rules, they're proposal 1.
+  claim if obeys_rules_today(@scenario.value) {
+    (@replaced.first() else @latest).value.is_todays(@scenario.value)
+  }
 
 pub type PinError = pinned_to_another | home_of_another | no_plan
 
 // Returns none if there's no plan to start from.
 pub fn Call.start(id: Id, take scenario: Scenario, seed: Int) -> Call? {
-  claim if result is some(call) { call.scenario.value == scenario }
+  claim if obeys_rules_today(scenario) { result is not none }
+  claim if result is some(call) {
+    call.id == id
+      and identical(call.scenario.value, scenario)
+      and call.proposal_count == 1
+      and every pin in call.pins { pin is none }
+  }
 
   pins = List<Size?>.filled(scenario.districts.size, none)
-  first = try mended_plan(scenario, pins, scenario.todays_owners())
+  today = scenario.todays_owners()
+  first = try (plan.check(scenario, pins, today) else mended_plan(scenario, pins, today))
   Call { id, scenario: Frozen.of(scenario), pins, latest: Frozen.of(first), search: Search(seed) }
 }
 
@@ -75,6 +86,11 @@ pub fn Call.pin(edit self, district: Size, person: Size) {
     }
   }
 
+  // If today's territories obey the rules, any of them can be kept as they are.
+  claim if obeys_rules_today(@scenario.value) and (old self).has_only_todays_pins() {
+    if person == @scenario.districts[district].owner { succeeds }
+  }
+
   spec forgotten = @replaced.size - @earlier.size
   prove every at, past in @replaced {
     if at == 0 { past == @earlier[0] } else if at > forgotten { past == @earlier[at - forgotten] }
@@ -97,6 +113,10 @@ pub fn Call.pin(edit self, district: Size, person: Size) {
   @propose(replacement)
   @pins = pins
   @search.start_over()
+}
+
+pub spec fn Call.has_only_todays_pins(self) -> Bool {
+  every at, pin in @pins { pin is none or pin == @scenario.districts.get(at)?.owner }
 }
 
 // Returns the best plan to be had at once that honors these pins.

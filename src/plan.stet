@@ -11,13 +11,25 @@ pub type Plan {
 
 // Pins are left to `honors`, since they change while a plan is kept.
 pub spec fn Plan.is_valid(self, scenario: Scenario) -> Bool {
-  has_one_owner_each(scenario, @owners)
-    and keeps_homes(scenario, @owners)
-    and is_connected(scenario, @owners)
+  obeys_rules(scenario, @owners)
     and @accounts_moved == moved_accounts(scenario, @owners, @owners.size)
-    and @accounts_moved <= scenario.max_accounts_moved
     and @districts_moved == moved_districts(scenario, @owners, @owners.size)
     and are_workloads(scenario, @owners, @workloads)
+}
+
+pub spec fn obeys_rules(scenario: Scenario, owners: [Size]) -> Bool {
+  has_one_owner_each(scenario, owners)
+    and keeps_homes(scenario, owners)
+    and is_connected(scenario, owners)
+    and moved_accounts(scenario, owners, owners.size) <= scenario.max_accounts_moved
+}
+
+pub spec fn obeys_rules_today(scenario: Scenario) -> Bool {
+  obeys_rules(scenario, scenario.districts.map(district => district.owner))
+}
+
+pub spec fn Plan.is_todays(self, scenario: Scenario) -> Bool {
+  @owners == scenario.districts.map(district => district.owner)
 }
 
 pub spec fn has_one_owner_each(scenario: Scenario, owners: [Size]) -> Bool {
@@ -96,7 +108,7 @@ pub spec fn workload(scenario: Scenario, owners: [Size], person: Int, count: Int
 // Returns none if these owners break a rule.
 pub fn check(scenario: Scenario, pins: [Size?], take owners: List<Size>) -> Plan? {
   claim if result is some(plan) { plan.owners == owners and plan.is_valid(scenario) }
-  claim if result is not none { honors(pins, owners) }
+  claim (result is not none) == (obeys_rules(scenario, owners) and honors(pins, owners))
 
   if owners.size != scenario.districts.size or not keeps_pins(pins, owners) { return none }
   if owners.any(owner => owner >= scenario.representatives.size) { return none }
@@ -128,6 +140,9 @@ pub fn keeps_pins(pins: [Size?], owners: [Size]) -> Bool {
 // district that's cut off.
 pub fn steps_from_home(scenario: Scenario, owners: [Size]) -> List<Size?> {
   claim are_reached(scenario, owners, result)
+  claim if is_connected(scenario, owners) {
+    every found in result { found is not none }
+  }
 
   var steps = List<Size?>.filled(owners.size, none), queue = Deque<Size>()
   for position, person in scenario.representatives {
@@ -137,15 +152,82 @@ pub fn steps_from_home(scenario: Scenario, owners: [Size]) -> List<Size?> {
   }
 
   while queue.pop_front() is some(district) {
+    invariant has_homes(scenario, owners, steps)
+    invariant every at, found in steps {
+      found is none or queue.items().has(at) or has_neighbors(scenario, owners, steps, at)
+    }
+
     distance = steps[district] else panic("a district is reached before it's queued")
-    for neighbor in scenario.districts[district].neighbors {
+    for count, neighbor in scenario.districts[district].neighbors {
+      invariant has_homes(scenario, owners, steps)
+      invariant every at, found in steps {
+        found is none
+          or at == district
+          or queue.items().has(at)
+          or has_neighbors(scenario, owners, steps, at)
+      }
+
+      invariant every next in scenario.districts[district].neighbors[..count] {
+        owners.get(next) != owners[district] or steps[next] is not none
+      }
+
       if owners[neighbor] != owners[district] or steps[neighbor] is not none { continue }
       steps[neighbor] = distance + 1
       queue.push_back(neighbor)
     }
   }
 
+  prove every district, owner in owners {
+    every limit: Int {
+      if can_reach(scenario, owners, owner, district, limit) { steps[district] is not none }
+    }
+  } by {
+    misses_nothing(scenario, owners, steps, district, limit)
+  }
+
   steps
+}
+
+spec fn has_homes(scenario: Scenario, owners: [Size], steps: [Size?]) -> Bool {
+  steps.size == owners.size and every position, person in scenario.representatives {
+    owners.get(person.home) != position or steps[person.home] is not none
+  }
+}
+
+// Whether each neighbor of a district in the same territory has been reached.
+spec fn has_neighbors(scenario: Scenario, owners: [Size], steps: [Size?], district: Int) -> Bool {
+  steps.size == owners.size
+    and if scenario.districts.get(district) is some(found) {
+      every next in found.neighbors {
+        next >= owners.size or owners[next] != owners.get(district) or steps[next] is not none
+      }
+    }
+}
+
+proof fn misses_nothing(
+  scenario: Scenario,
+  owners: [Size],
+  steps: [Size?],
+  district: Size,
+  limit: Int,
+) {
+  require has_homes(scenario, owners, steps), district < owners.size
+  require every at, found in steps { found is none or has_neighbors(scenario, owners, steps, at) }
+  claim if can_reach(scenario, owners, owners[district], district, limit) {
+    steps[district] is not none
+  }
+
+  decreases limit
+
+  if limit > 0 {
+    prove every previous in 0..owners.size {
+      if can_reach(scenario, owners, owners[previous], previous, limit - 1) {
+        steps[previous] is not none
+      }
+    } by {
+      misses_nothing(scenario, owners, steps, previous, limit - 1)
+    }
+  }
 }
 
 pub spec fn are_reached(scenario: Scenario, owners: [Size], steps: [Size?]) -> Bool {
