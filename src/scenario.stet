@@ -1,7 +1,7 @@
 // What a manager asks about: the districts, who has them today, and how much may change.
 // Districts and representatives have ids on the wire, and go by their positions everywhere else.
-import graph { Graph }
 import json { Json }
+import ./valid_input { are_distinct, has_known_neighbors, is_valid_today, leads_home }
 
 const max_districts = 50_000
 const max_representatives = 1_000
@@ -110,6 +110,8 @@ pub fn Scenario.new(
       and result.tolerates(tolerance_percent)
   }
 
+  claim if is_valid_today(districts, representatives) { succeeds }
+
   check_sizes(districts, representatives)
   district_positions = positions("district", districts.map(district => district.id))
   representative_positions = positions("representative", representatives.map(person => person.id))
@@ -135,7 +137,20 @@ pub fn Scenario.new(
       else refuse("representative {person.id} has an unknown home, {person.home}"),
   })
 
-  check_for_islands(numbered, people)
+  is_reached = reach_from_homes(numbered, people)
+  prove valid_input.is_closed(districts, representatives, is_reached)
+  prove every at in 0..districts.size {
+    every steps: Size {
+      if leads_home(districts, representatives, at, steps) { is_reached[at] }
+    }
+  } by {
+    valid_input.is_no_island(districts, representatives, is_reached, at, steps)
+  }
+
+  if is_reached.find(false) is some(island) {
+    refuse("district {districts[island].id} can't be reached from any home")
+  }
+
   tolerance = share_of_mean_workload(numbered, people.size, tolerance_percent)
   Scenario {
     districts: numbered,
@@ -151,6 +166,7 @@ pub fn Scenario.new(
 fn find_borders(districts: [DistrictInput], positions: Map<Text, Size>) -> List<List<Size>> {
   proved require every at, district in districts { positions.get(district.id) == at }
   proved require every id, at in positions { at < districts.size and districts[at].id == id }
+  claim if has_known_neighbors(districts) { succeeds }
   claim if succeeds {
     result.size == districts.size
       and every here, neighbors in result { are_borders(districts, here, neighbors) }
@@ -217,19 +233,40 @@ fn check_sizes(districts: [DistrictInput], representatives: [RepresentativeInput
   }
 }
 
-fn check_for_islands(districts: [District], representatives: [Representative]) {
-  borders = Graph.of(districts, (edges, district) => {
-    for neighbor in district.neighbors { edges.add(neighbor) }
-  })
-
-  // allow(slow-guard): it runs once for each scenario
-  if borders.reached(representatives.map(person => Int(person.home))).find(false) is some(island) {
-    refuse("district {districts[island].id} can't be reached from any home")
+// Marks the districts that can be reached from some home, through anyone's territory.
+fn reach_from_homes(districts: [District], people: [Representative]) -> List<Bool> {
+  claim result.size == districts.size and every person in people { result.get(person.home) == true }
+  claim every at, district in districts {
+    if result[at] {
+      every neighbor in district.neighbors { result.get(neighbor) == true }
+    }
   }
+
+  var is_reached = List.filled(districts.size, false), pending = people.map(person => person.home)
+  while pending.pop() is some(next) {
+    invariant every person in people {
+      is_reached.get(person.home) == true or pending.has(person.home)
+    }
+
+    invariant every at, district in districts {
+      if is_reached[at] {
+        every neighbor in district.neighbors {
+          is_reached.get(neighbor) == true or pending.has(neighbor)
+        }
+      }
+    }
+
+    if is_reached[next] { continue }
+    is_reached[next] = true
+    pending.extend(districts[next].neighbors)
+  }
+
+  is_reached
 }
 
 // Returns each id's position in the list, and refuses one that's repeated.
 fn positions(kind: Str, ids: [Id]) -> Map<Text, Size> {
+  claim succeeds == are_distinct(ids)
   claim if succeeds {
     every at, id in ids { result.get(id) == at }
       and every id, at in result { at < ids.size and ids[at] == id }
@@ -237,6 +274,9 @@ fn positions(kind: Str, ids: [Id]) -> Map<Text, Size> {
 
   var found = Map<Text, Size>()
   for position, id in ids {
+    invariant every at in 0..position { found.get(ids[at]) == at }
+    invariant every known, at in found { at < position and ids[at] == known }
+
     if found.has(id) { refuse("{kind} {id} is listed twice") }
     found[id] = position
   }

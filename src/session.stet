@@ -6,6 +6,7 @@ import server/listener
 import ./call { Call, PinError }
 import ./protocol { CallName, Code, Done, Ending, Pin, Pinned, Refusal, Reply, Solve }
 import ./scenario { Id, InvalidScenario, Scenario }
+import ./valid_input { is_valid_today }
 
 const max_open_calls = 16
 
@@ -52,6 +53,10 @@ fn Session.solve(edit self, request: Solve) -> List<Reply> {
 }
 
 fn start_call(request: Solve) -> Call {
+  claim if is_valid_today(request.districts, request.representatives) {
+    succeeds and result.latest.value.is_todays(result.scenario.value)
+  }
+
   scenario = Scenario(
     request.districts, request.representatives, request.max_accounts_moved,
     request.tolerance_percent,
@@ -59,6 +64,7 @@ fn start_call(request: Solve) -> Call {
     fail Refusal { call: request.call, code: :bad_scenario, message: reason }
   }
 
+  proof valid_input.stays_valid(scenario, request.districts, request.representatives)
   Call.start(request.call, scenario, request.seed) else fail Refusal {
     call: request.call,
     code: :no_plan,

@@ -1,0 +1,152 @@
+// Which scenarios have to be accepted. These terms are for claims, and use only what the manager
+// sent, so they share nothing with the code that numbers and checks it.
+import ./plan { can_reach, obeys_rules_today }
+import ./scenario { DistrictInput, Id, RepresentativeInput, Scenario, lists }
+
+// The scenario is within README.md's limits, and no id is repeated or unknown.
+pub spec fn is_well_formed(districts: [DistrictInput], people: [RepresentativeInput]) -> Bool {
+  1 <= districts.size <= 50_000
+    and 1 <= people.size <= 1_000
+    and districts.sum(district => district.neighbors.size) <= 1_000_000
+    and are_distinct(districts.map(district => district.id))
+    and are_distinct(people.map(person => person.id))
+    and are_distinct(people.map(person => person.home))
+    and every person in people {
+      any district in districts { district.id == person.home }
+    }
+    and every district in districts {
+      any person in people { person.id == district.owner }
+    }
+    and has_known_neighbors(districts)
+}
+
+pub spec fn are_distinct(ids: [Id]) -> Bool {
+  every second, id in ids {
+    every first in 0..second { ids[first] != id }
+  }
+}
+
+pub spec fn has_known_neighbors(districts: [DistrictInput]) -> Bool {
+  every district in districts {
+    every id in district.neighbors {
+      id != district.id and any other in districts { other.id == id }
+    }
+  }
+}
+
+// Today, each territory is connected and includes its representative's home.
+pub spec fn is_valid_today(districts: [DistrictInput], people: [RepresentativeInput]) -> Bool {
+  is_well_formed(districts, people)
+    and every person in people {
+      every district in districts { district.id != person.home or district.owner == person.id }
+    }
+    and every at in 0..districts.size {
+      any steps: Size { leads_home(districts, people, at, steps) }
+    }
+}
+
+// Whether a district is at most `steps` borders from its owner's home, within their territory.
+pub spec fn leads_home(
+  districts: [DistrictInput],
+  people: [RepresentativeInput],
+  at: Int,
+  steps: Int,
+) -> Bool {
+  decreases steps
+
+  district = districts.get(at) else return false
+  if people.any(person => person.id == district.owner and person.home == district.id) {
+    return true
+  }
+
+  steps > 0 and any next, other in districts {
+    other.owner == district.owner
+      and (lists(districts, at, next) or lists(districts, next, at))
+      and leads_home(districts, people, next, steps - 1)
+  }
+}
+
+// Numbering a valid scenario gives one whose territories obey plan.stet's rules.
+pub proof fn stays_valid(
+  scenario: Scenario,
+  districts: [DistrictInput],
+  people: [RepresentativeInput],
+) {
+  require scenario.is_as_sent(districts, people)
+  claim if is_valid_today(districts, people) { obeys_rules_today(scenario) }
+
+  owners = scenario.districts.map(district => district.owner)
+  prove every at in 0..districts.size {
+    every steps: Size {
+      if leads_home(districts, people, at, steps) {
+        can_reach(scenario, owners, owners[at], at, steps)
+      }
+    }
+  } by {
+    way_home_is_kept(scenario, districts, people, at, steps)
+  }
+}
+
+proof fn way_home_is_kept(
+  scenario: Scenario,
+  districts: [DistrictInput],
+  people: [RepresentativeInput],
+  at: Size,
+  steps: Size,
+) {
+  require scenario.is_as_sent(districts, people), at < districts.size
+
+  owners = scenario.districts.map(district => district.owner)
+  claim if leads_home(districts, people, at, steps) {
+    can_reach(scenario, owners, owners[at], at, steps)
+  }
+
+  decreases steps
+
+  if steps > 0 {
+    prove every next in 0..districts.size {
+      if leads_home(districts, people, next, steps - 1) {
+        can_reach(scenario, owners, owners[next], next, steps - 1)
+      }
+    } by {
+      way_home_is_kept(scenario, districts, people, next, steps - 1)
+    }
+  }
+}
+
+// Whether a set of districts has every home, and every neighbor of each district in it.
+pub spec fn is_closed(
+  districts: [DistrictInput],
+  people: [RepresentativeInput],
+  is_in: [Bool],
+) -> Bool {
+  is_in.size == districts.size
+    and every at, district in districts {
+      is_in[at] or not people.any(person => person.home == district.id)
+    }
+    and every here in 0..districts.size {
+      every there in 0..districts.size {
+        if lists(districts, here, there) { is_in[here] == is_in[there] }
+      }
+    }
+}
+
+pub proof fn is_no_island(
+  districts: [DistrictInput],
+  people: [RepresentativeInput],
+  is_in: [Bool],
+  at: Size,
+  steps: Size,
+) {
+  require is_closed(districts, people, is_in), at < districts.size
+  claim if leads_home(districts, people, at, steps) { is_in[at] }
+  decreases steps
+
+  if steps > 0 {
+    prove every next in 0..districts.size {
+      if leads_home(districts, people, next, steps - 1) { is_in[next] }
+    } by {
+      is_no_island(districts, people, is_in, next, steps - 1)
+    }
+  }
+}
