@@ -64,9 +64,12 @@ pub fn Call.is_settled(self) -> Bool { @search.is_settled() }
 // Searches for a round, and makes a new proposal if that finds a better plan.
 pub fn Call.advance(edit self) {
   claim @pins == old @pins
+  claim @proposal_count == old @proposal_count
+    or @latest.value.is_better_than((old @latest).value, @scenario.value)
 
   owners = @search.advance(@scenario.value, @pins, @latest.value) else return
   better = plan.check(@scenario.value, @pins, owners) else panic("trades keep the rules")
+  if not better.is_better_than(@latest.value, @scenario.value) { panic("the search keeps score") }
   @propose(Frozen.of(better))
 }
 
@@ -76,6 +79,11 @@ pub fn Call.pin(edit self, district: Size, person: Size) {
   require district < @pins.size
   claim if succeeds { @pins == (old @pins).with_item_at(district, person) }
   claim if fails { identical(self, old self) }
+
+  // It makes a new proposal only if the pin forces one.
+  claim if succeeds {
+    (@proposal_count == old @proposal_count) == ((old @latest).owners[district] == person)
+  }
 
   // A manager can always hold on to something that a remembered proposal shows.
   claim if (old @latest).owners[district] == person { succeeds }

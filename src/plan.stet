@@ -299,6 +299,24 @@ pub fn Plan.score(self, scenario: Scenario) -> Score {
   Score(scenario, @imbalance(), @accounts_moved, @districts_moved)
 }
 
+pub fn Plan.is_better_than(self, other: Plan, scenario: Scenario) -> Bool {
+  // Balance comes first until it's within the tolerance, then accounts, and then districts.
+  claim result == {
+    (mine, theirs) = (@imbalance(), other.imbalance())
+    if mine != theirs and max(mine, theirs) > scenario.tolerance {
+      mine < theirs
+    } else if @accounts_moved != other.accounts_moved {
+      @accounts_moved < other.accounts_moved
+    } else if @districts_moved != other.districts_moved {
+      @districts_moved < other.districts_moved
+    } else {
+      mine < theirs
+    }
+  }
+
+  @score(scenario) < other.score(scenario)
+}
+
 pub fn Plan.imbalance(self) -> Hours {
   claim is_imbalance(@workloads, result.units)
 

@@ -1,6 +1,6 @@
 // A plan as a manager sees it, with ids in place of positions.
 import json { Json }
-import ./plan { Plan, is_imbalance, moved_accounts }
+import ./plan { Plan, is_imbalance, moved_accounts, moved_districts }
 import ./scenario { Hours, Id, Scenario }
 
 pub data Proposal is Json {
@@ -71,6 +71,7 @@ pub fn describe(call: Id, number: Int, scenario: Scenario, plan: Plan) -> Propos
   // A manager who carries out the moves disrupts no more customers than the proposal says.
   claim if plan.is_valid(scenario) {
     result.moves.sum(move => move.accounts) == result.accounts_moved
+      and result.moves.size == plan.districts_moved
   }
 
   people = scenario.representatives
@@ -85,6 +86,7 @@ pub fn describe(call: Id, number: Int, scenario: Scenario, plan: Plan) -> Propos
     invariant are_territories(scenario, plan, territories, at)
     invariant are_moves(scenario, plan.owners, moves, at)
     invariant moves.sum(move => move.accounts) == moved_accounts(scenario, plan.owners, at)
+    invariant moves.size == moved_districts(scenario, plan.owners, at)
 
     owner = plan.owners[at]
     territories[owner].districts.push(district.id)
