@@ -32,7 +32,7 @@ Each message is a JSON object on one line. Its `type` says what it is, and its `
 | `proposal` | A whole plan, which replaces the one before. |
 | `pinned` | The pin holds from here on. It has the `district`, the `representative` and the number of the `proposal` that now stands. If that's a new one, it comes next. |
 | `settled` | The search has stopped finding anything better. You can still pin, or stop. |
-| `done` | The call is over. It has a `reason` (`time_up` or `stopped`) and the number of `proposals`. |
+| `done` | The call is over. It has a `reason` (`time_up`, `stopped`, or `failed` if its search hit a bug or a limit) and the number of `proposals`. |
 | `error` | A request was refused, and nothing changed. It has a `code` and a `message`. If it has no `call`, the connection then closes. |
 
 A proposal looks like this, on one line:
@@ -52,6 +52,7 @@ A proposal looks like this, on one line:
 | `no_plan` | No plan was found that obeys the rules, for this scenario or with this pin. |
 | `call_in_use`, `unknown_call` | That call is already open, or isn't. |
 | `busy` | The connection has too many calls open, or the server is full. |
+| `failed` | The server hit a bug or a limit on this request. Open calls carry on. |
 | `too_long`, `idle`, `shutting_down` | These end the connection. |
 
 A connection may have 16 calls open, for up to 3,600 seconds each, and a line may have 16 MiB. A scenario may have 50,000 districts, 1,000 representatives and 1,000,000 listed neighbors. A district may have up to 1,000,000 accounts and as many hours, to two decimal places. An id has 1 to 64 bytes.

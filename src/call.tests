@@ -92,3 +92,7 @@ test "a call remembers its first proposal and the 31 before the latest" {
   remembered = call.earlier.map(past => past.owners.count(owner => owner == 0))
   expect remembered == [1] + List.filled_by(31, at => 10 + at)
 }
+
+pub fn break_search(edit call: Call, owners: [Size]) {
+  call.search = search.search_from(copy owners)
+}

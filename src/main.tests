@@ -1,56 +1,11 @@
 // These tests run the real main on a simulated network and clock.
-import json
 import tasks
 import server/scenarios { checkpoint, send_sigterm, wait, write_bytes }
-import ./protocol { Pin, Reply, Request }
+import ./client { exchange, gist, pin, receive, send, solve, stop }
 import ./scenario { Id }
 
 fn with_server(scene: fn()) {
   scenarios.run(main, settings: ["--listen", "127.0.0.1:8090"], scene)
-}
-
-// Sends a line on the named connection, and returns the lines that arrive before the next pause.
-fn send(connection: Str, line: Str) -> List<Text> { exchange(connection, line + "\n") }
-
-fn receive(connection: Str) -> List<Text> { exchange(connection, "") }
-
-fn exchange(connection: Str, text: Str) -> List<Text> {
-  write_bytes(connection, text, 1s).bytes().utf8_lossy().lines().map(line => copy line)
-}
-
-// Four districts in a row, of which Ann has three and Bo has one.
-fn solve(call: Str) -> Text {
-  [
-    `{"type":"solve","call":"` + call + `","max_accounts_moved":5,`,
-    `"representatives":[{"id":"ann","home":"a"},{"id":"bo","home":"d"}],"districts":[`,
-    `{"id":"a","neighbors":["b"],"hours":10,"accounts":4,"owner":"ann"},`,
-    `{"id":"b","neighbors":["c"],"hours":10.5,"accounts":2,"owner":"ann"},`,
-    `{"id":"c","neighbors":["d"],"hours":8,"accounts":3,"owner":"ann"},`,
-    `{"id":"d","neighbors":[],"hours":11.5,"owner":"bo"}]}`,
-  ].join("")
-}
-
-fn pin(call: Id, district: Id, representative: Id? = none) -> Text {
-  json.encode(Request.pin(Pin { call, district, representative }))
-}
-
-fn stop(call: Str) -> Text { `{"type":"stop","call":"` + call + `"}` }
-
-// Shortens each reply to its call and its gist. A proposal's gist is its number and its
-// territories.
-fn gist(lines: [Text]) -> List<Text> {
-  lines.map(line => match json.try_decode<Reply>(line) else panic("not a reply: {line}") {
-    :started(reply) => "{reply.call} started"
-    :proposal(reply) => {
-      territories = reply.territories.map(territory => territory.districts.join(""))
-      "{reply.call} #{reply.number} {territories.join("|")}"
-    }
-    :pinned(reply) =>
-      "{reply.call} pinned {reply.district} {reply.representative} #{reply.proposal}"
-    :settled(reply) => "{reply.call} settled"
-    :done(reply) => "{reply.call} {reply.reason.name}"
-    :error(reply) => "{reply.call else "-"} {reply.code.name}"
-  })
 }
 
 test "a call begins with today's territories, improves them, and can be stopped" with scenarios {

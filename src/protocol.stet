@@ -34,7 +34,7 @@ pub Reply is Json { tag = :member("type") }
 
 pub data CallName is Json { call: Id }
 pub data Done { call: Id, reason: Ending, proposals: Int }
-pub type Ending = time_up | stopped
+pub type Ending = time_up | stopped | failed
 
 // `proposal` is the number of the proposal that now stands. If it's a new one, it's sent next.
 pub data Pinned { call: Id, district: Id, representative: Id, proposal: Int }
@@ -52,6 +52,7 @@ pub type Code =
   | too_long
   | idle
   | busy
+  | failed
   | shutting_down
 
 pub fn parse(line: [u8]) -> Request {

@@ -37,3 +37,8 @@ test "with no allowance, only districts without accounts move" {
   scenario = maps.weighted_grid(["AaaaaB"], 0, at => (100, if at == 4 { 0 } else { 1 }))
   expect settle(scenario, no_pins(scenario)).owners == drawn(["aaaabb"])
 }
+
+// A search with a bug, which carries on from these owners whatever rules they break.
+pub fn search_from(take owners: List<Size>) -> Search {
+  Search { rng: random.new(0), pass: Pass { owners, price: 0.0, heat: 0.0, sweeps: 2 } }
+}

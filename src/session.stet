@@ -1,6 +1,7 @@
 // The calls that are open on one connection. Only that connection's task touches them, one request
 // at a time, so replies go out in the order that things happened.
 import cores
+import tasks
 import server/config
 import server/listener
 import ./call { Call, PinError }
@@ -42,7 +43,7 @@ fn Session.solve(edit self, request: Solve) -> List<Reply> {
     fail Refusal { call: id, code: :busy, message: "the server is short of memory" }
   }
 
-  call = compute(() => start_call(request))
+  call = contain(() => start_call(request)) else fail fault(id)
   replies: List<Reply> = [:started(CallName { call: id }), :proposal(call.proposal())]
   @calls.push(OpenCall {
     call,
@@ -76,7 +77,7 @@ fn Session.pin(edit self, request: Pin) -> List<Reply> {
   position = @position(request.call)
   before = @calls[position].call
   (district, person) = look_up(before.scenario.value, request)
-  call = compute(() => {
+  call = contain(() => {
     var after = before
     after.pin(district, person) catch e {
       (code, message) = explain(e)
@@ -84,7 +85,7 @@ fn Session.pin(edit self, request: Pin) -> List<Reply> {
     }
 
     after
-  })
+  }) else fail fault(request.call)
 
   var replies: List<Reply> = [
     :pinned(Pinned {
@@ -118,16 +119,17 @@ table explain(error: PinError) -> (Code, Str) {
 // Gives the next call a round of its search.
 pub fn Session.search(edit self) -> List<Reply> {
   position = @calls.find_where(open => not open.call.is_settled()) else return []
-  OpenCall { call: before, deadline } = @calls.remove(position)
-  call = compute(() => {
+  before = @calls[position].call
+  call = contain(() => {
     var after = before
     after.advance()
     after
-  })
+  }) else return [@end(position, :failed)]
 
   var replies = List<Reply>()
   if call.proposal_count > before.proposal_count { replies.push(:proposal(call.proposal())) }
   if call.is_settled() { replies.push(:settled(CallName { call: call.id })) }
+  deadline = @calls.remove(position).deadline
   @calls.push(OpenCall { call, deadline })
   replies
 }
@@ -157,6 +159,19 @@ fn Session.end(edit self, position: Size, reason: Ending) -> Reply {
 fn Session.position(self, id: Id) -> Size {
   @calls.find_where(open => open.call.id == id)
     else fail Refusal { call: id, code: :unknown_call, message: "that call isn't open" }
+}
+
+fn fault(call: Id) -> Refusal {
+  Refusal { call, code: :failed, message: "the server failed on this request" }
+}
+
+// Like `compute`, for one call's work. It returns none if that panics or goes over a limit, which
+// would otherwise end the connection and its other calls too.
+fn contain<E: Copy>(work: pure fn() -> Call fails E) -> Call? {
+  tasks.isolated(() => compute(work)) catch tasks.StopReport(report) {
+    if report.reason is :canceled | :shutdown { fail listener.EndReason.draining }
+    none
+  }
 }
 
 // Runs long work on a helper thread, so that it doesn't hold up other connections. A connection has

@@ -20,8 +20,11 @@ pub const options: listener.Options = listener.Options {
 }
 
 pub fn handle_connection(edit connection: listener.Connection) {
-  var session = Session.new(), lines = LineReader {}
-  var next_round_at = Clock.monotonic()
+  converse(edit connection, Session.new())
+}
+
+fn converse(edit connection: listener.Connection, take session: Session) {
+  var lines = LineReader {}, next_round_at = Clock.monotonic()
   loop {
     if session.is_searching() and Clock.monotonic() >= next_round_at {
       send(edit connection, session.search())

@@ -1,0 +1,48 @@
+import sim
+import server/scenarios
+import ./client { gist, pin, solve, stop }
+import ./session { break_search }
+
+// Two open calls: "good" has a pin, and the search of "bad" has swapped the homes.
+fn session_with_a_bug() -> Session {
+  var session = Session.new()
+  _ = session.answer(solve("bad").replace(`moved":5`, `moved":99`))
+  _ = session.answer(solve("good"))
+  _ = session.answer(pin("good", "b"))
+  break_search(edit session, "bad", [1, 1, 1, 0])
+  session
+}
+
+// No request is known to cause a panic, so here a connection's first line can ask for that session.
+fn serve_with_a_bug() -> u8 {
+  _ = listener.serve(
+    "127.0.0.1",
+    8090,
+    options,
+    _ => {},
+    connection => {
+      wants_bug = connection.read_line(9) == "bug"
+      converse(edit connection, if wants_bug { session_with_a_bug() } else { Session.new() })
+    },
+    send_goodbye,
+  )
+  0
+}
+
+fn ask(connection: Str, line: Str) -> List<Text> { gist(client.send(connection, line)) }
+
+test "a search that suggests an invalid plan ends its own call, and no other" with scenarios {
+  sim.allow_panics(1)
+  scenarios.run(serve_with_a_bug, () => {
+    _ = ask("bystander", "\n" + solve("good") + "\n" + pin("good", "b"))
+    expect ask("victim", "bug") == ["bad failed", "good #2 ab|cd", "good settled"]
+
+    for connection in ["victim", "bystander"] {
+      expect ask(connection, pin("good", "b", "bo")) == ["good bad_pin"]
+      expect ask(connection, pin("good", "c"))
+        == ["good pinned c ann #3", "good #3 abc|d", "good settled"]
+      expect ask(connection, stop("bad")) == ["bad unknown_call"]
+      expect ask(connection, solve("bad")).has("bad #2 ab|cd")
+    }
+  })
+}
