@@ -162,8 +162,15 @@ fn Call.propose(edit self, take next: Frozen<Plan>) {
   @proposal_count += 1
 }
 
+pub spec fn Call.is_shown_by(self, proposal: Proposal) -> Bool {
+  proposal.call == @id
+    and proposal.number == @proposal_count
+    and proposal.shows(@scenario.value, @latest.value)
+}
+
 pub fn Call.proposal(self) -> Proposal {
-  claim result.shows(@scenario.value, @latest.value)
+  claim @is_shown_by(result)
+  claim if @latest.value.is_todays(@scenario.value) { result.moves.is_empty() }
   claim result.accounts_moved <= @scenario.max_accounts_moved
 
   proposal.describe(@id, @proposal_count, @scenario.value, @latest.value)

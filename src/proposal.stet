@@ -74,6 +74,8 @@ pub fn describe(call: Id, number: Int, scenario: Scenario, plan: Plan) -> Propos
       and result.moves.size == plan.districts_moved
   }
 
+  claim if plan.is_todays(scenario) { result.moves.is_empty() }
+
   people = scenario.representatives
   var moves = List<Move>()
   var territories = List.filled_by(people.size, at => Territory {

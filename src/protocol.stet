@@ -7,6 +7,14 @@ import ./scenario { DistrictInput, Id, Percent, RepresentativeInput }
 pub type Request = solve(Solve) | pin(Pin) | stop(CallName)
 pub Request is Json { tag = :member("type") }
 
+pub spec fn Request.call_name(self) -> Id {
+  match self {
+    :solve(request) => request.call
+    :pin(request) => request.call
+    :stop(request) => request.call
+  }
+}
+
 pub type Seconds = Int where 1 <= it <= 3_600
 
 pub data Solve {

@@ -1,11 +1,13 @@
 // The calls that are open on one connection. Only that connection's task touches them, one request
 // at a time, so replies go out in the order that things happened.
+part session_terms
+
 import cores
 import tasks
 import server/config
 import server/listener
 import ./call { Call, PinError }
-import ./protocol { CallName, Code, Done, Ending, Pin, Pinned, Refusal, Reply, Solve }
+import ./protocol { CallName, Code, Done, Ending, Pin, Pinned, Refusal, Reply, Request, Solve }
 import ./scenario { Id, InvalidScenario, Scenario }
 import ./valid_input { is_valid_today }
 
@@ -14,22 +16,60 @@ const max_open_calls = 16
 data OpenCall { call: Call, deadline: MonotonicTime }
 
 pub type Session { calls: List<OpenCall> = [] }  // in the order of their turns to search
+  claim every at, open in @calls {
+    every other in 0..at { @calls[other].call.id != open.call.id }
+  }
 
 pub fn Session.new() -> Session { Session {} }
 
 pub fn Session.answer(edit self, line: [u8]) -> List<Reply> {
-  @carry_out(line) catch Refusal(refusal) { [:error(refusal)] }
+  claim if succeeds { @stands_behind(result) }
+
+  // A refused request changes nothing.
+  claim if succeeds and result.any(reply => reply is :error(_)) { identical(self, old self) }
+
+  // A request touches only the call that it names, and only `solve` sets a call's scenario.
+  claim if succeeds and protocol.parse(line) returns request {
+    @keeps_others(old self, request.call_name())
+      and if request is :solve(solve) {
+        result is [:error(_)] or (not (old self).has(solve.call) and @works_on(solve))
+      } else {
+        @keeps_terms(old self)
+      }
+  }
+
+  // Valid territories come back as proposal 1, unless the server has no room or hits a fault.
+  claim if succeeds and protocol.parse(line) returns :solve(solve) {
+    if is_valid_today(solve.districts, solve.representatives) {
+      begins_from_today(solve.call, result)
+        or (result is [:error(refusal)] and (old self).has_excuse(solve.call, refusal))
+    }
+  }
+
+  @carry_out(compute(() => protocol.parse(line))) catch Refusal(refusal) { [:error(refusal)] }
 }
 
-fn Session.carry_out(edit self, line: [u8]) -> List<Reply> {
-  match compute(() => protocol.parse(line)) {
-    :solve(request) => @solve(request)
-    :pin(request) => @pin(request)
-    :stop(request) => [@end(@position(request.call), :stopped)]
+fn Session.carry_out(edit self, request: Request) -> List<Reply> {
+  match request {
+    :solve(solve) => @solve(solve)
+    :pin(pin) => @pin(pin)
+    :stop(stop) => [@end(@position(stop.call), :stopped)]
   }
 }
 
 fn Session.solve(edit self, request: Solve) -> List<Reply> {
+  claim if fails { identical(self, old self) }
+  claim if succeeds {
+    @keeps_others(old self, request.call) and @stands_behind(result)
+  }
+
+  claim if succeeds { not (old self).has(request.call) and @works_on(request) }
+  claim if succeeds { result is [:started(_), :proposal(_)] }
+  claim if is_valid_today(request.districts, request.representatives) {
+    if succeeds { begins_from_today(request.call, result) }
+      and if fails Refusal(refusal) { (old self).has_excuse(request.call, refusal) }
+  }
+
   id = request.call
   if @calls.any(open => open.call.id == id) {
     fail Refusal { call: id, code: :call_in_use, message: "that call is still open" }
@@ -54,6 +94,7 @@ fn Session.solve(edit self, request: Solve) -> List<Reply> {
 }
 
 fn start_call(request: Solve) -> Call {
+  claim if succeeds { is_call_for(result, request) and result.proposal_count == 1 }
   claim if is_valid_today(request.districts, request.representatives) {
     succeeds and result.latest.value.is_todays(result.scenario.value)
   }
@@ -74,6 +115,15 @@ fn start_call(request: Solve) -> Call {
 }
 
 fn Session.pin(edit self, request: Pin) -> List<Reply> {
+  claim if fails { identical(self, old self) }
+  claim if succeeds {
+    @keeps_others(old self, request.call) and @keeps_terms(old self) and @stands_behind(result)
+  }
+
+  claim if succeeds {
+    result is [:pinned(_)] or result is [:pinned(_), :proposal(_)]
+  }
+
   position = @position(request.call)
   before = @calls[position].call
   (district, person) = look_up(before.scenario.value, request)
@@ -118,6 +168,13 @@ table explain(error: PinError) -> (Code, Str) {
 
 // Gives the next call a round of its search.
 pub fn Session.search(edit self) -> List<Reply> {
+  claim if succeeds { @keeps_terms(old self) and @stands_behind(result) }
+
+  // A round touches only one call.
+  claim if succeeds and not (old @calls).is_empty() {
+    any was in old @calls { @keeps_others(old self, was.call.id) }
+  }
+
   position = @calls.find_where(open => not open.call.is_settled()) else return []
   before = @calls[position].call
   call = contain(() => {
@@ -136,6 +193,12 @@ pub fn Session.search(edit self) -> List<Reply> {
 
 // Ends the calls whose time is up.
 pub fn Session.expire(edit self) -> List<Reply> {
+  claim every open in @calls {
+    any was in old @calls { identical(open, was) }
+  }
+
+  claim every reply in result { reply is :done(_) }
+
   now = Clock.monotonic()
   var replies = List<Reply>()
   while @calls.find_where(open => open.deadline <= now) is some(position) {
