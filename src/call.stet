@@ -127,6 +127,12 @@ pub spec fn Call.has_only_todays_pins(self) -> Bool {
   every at, pin in @pins { pin is none or pin == @scenario.districts.get(at)?.owner }
 }
 
+pub spec fn Call.has_pin(self, district: Id, representative: Id) -> Bool {
+  @scenario.district_positions.get(district) is some(at)
+    and @pins[at] is some(person)
+    and @scenario.representatives[person].id == representative
+}
+
 // Returns the best plan to be had at once that honors these pins.
 fn Call.plan_for(self, pins: [Size?]) -> Frozen<Plan>? {
   claim if result is some(found) {

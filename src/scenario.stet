@@ -96,6 +96,12 @@ pub spec fn Scenario.tolerates(self, share: Percent) -> Bool {
     and @tolerance.units == total * share.units / (10_000 * @representatives.size)
 }
 
+// Who has a district today, by ids.
+pub spec fn Scenario.owner_id(self, district: Id) -> Id? {
+  at = try @district_positions.get(district)
+  @representatives[@districts[at].owner].id
+}
+
 pub data InvalidScenario { reason: Text }
 
 pub fn Scenario.new(

@@ -7,6 +7,7 @@ import tasks
 import server/config
 import server/listener
 import ./call { Call, PinError }
+import ./plan { obeys_rules_today }
 import ./protocol { CallName, Code, Done, Ending, Pin, Pinned, Refusal, Reply, Request, Solve }
 import ./scenario { Id, InvalidScenario, Scenario }
 import ./valid_input { is_valid_today }
@@ -23,7 +24,7 @@ pub type Session { calls: List<OpenCall> = [] }  // in the order of their turns 
 pub fn Session.new() -> Session { Session {} }
 
 pub fn Session.answer(edit self, line: [u8]) -> List<Reply> {
-  claim if succeeds { @stands_behind(result) }
+  claim if succeeds { @stands_behind(result) and @keeps_pins(old self, result) }
 
   // A refused request changes nothing.
   claim if succeeds and result.any(reply => reply is :error(_)) { identical(self, old self) }
@@ -46,6 +47,15 @@ pub fn Session.answer(edit self, line: [u8]) -> List<Reply> {
     }
   }
 
+  // A pin is acknowledged as it was asked for, or else refused, and not if it must be accepted.
+  claim if succeeds and protocol.parse(line) returns :pin(pin) {
+    if result is [:error(refusal)] {
+      refusal.code is :failed or not (old self).must_accept(pin)
+    } else {
+      (old self).is_acknowledged(pin, result)
+    }
+  }
+
   @carry_out(compute(() => protocol.parse(line))) catch Refusal(refusal) { [:error(refusal)] }
 }
 
@@ -64,7 +74,10 @@ fn Session.solve(edit self, request: Solve) -> List<Reply> {
   }
 
   claim if succeeds { not (old self).has(request.call) and @works_on(request) }
-  claim if succeeds { result is [:started(_), :proposal(_)] }
+  claim if succeeds {
+    result is [:started(_), :proposal(_)] and @keeps_pins(old self, result)
+  }
+
   claim if is_valid_today(request.districts, request.representatives) {
     if succeeds { begins_from_today(request.call, result) }
       and if fails Refusal(refusal) { (old self).has_excuse(request.call, refusal) }
@@ -95,6 +108,10 @@ fn Session.solve(edit self, request: Solve) -> List<Reply> {
 
 fn start_call(request: Solve) -> Call {
   claim if succeeds { is_call_for(result, request) and result.proposal_count == 1 }
+  claim if succeeds {
+    every pin in result.pins { pin is none }
+  }
+
   claim if is_valid_today(request.districts, request.representatives) {
     succeeds and result.latest.value.is_todays(result.scenario.value)
   }
@@ -121,7 +138,11 @@ fn Session.pin(edit self, request: Pin) -> List<Reply> {
   }
 
   claim if succeeds {
-    result is [:pinned(_)] or result is [:pinned(_), :proposal(_)]
+    (old self).is_acknowledged(request, result) and @keeps_pins(old self, result)
+  }
+
+  claim if fails Refusal(refusal) {
+    refusal.code is :failed or not (old self).must_accept(request)
   }
 
   position = @position(request.call)
@@ -168,7 +189,8 @@ table explain(error: PinError) -> (Code, Str) {
 
 // Gives the next call a round of its search.
 pub fn Session.search(edit self) -> List<Reply> {
-  claim if succeeds { @keeps_terms(old self) and @stands_behind(result) }
+  claim if succeeds { @keeps_terms(old self) }
+  claim if succeeds { @stands_behind(result) and @keeps_pins(old self, result) }
 
   // A round touches only one call.
   claim if succeeds and not (old @calls).is_empty() {
@@ -188,6 +210,9 @@ pub fn Session.search(edit self) -> List<Reply> {
   if call.is_settled() { replies.push(:settled(CallName { call: call.id })) }
   deadline = @calls.remove(position).deadline
   @calls.push(OpenCall { call, deadline })
+
+  // Naming this fact keeps the proof about pins short.
+  prove every pin: Pinned { @holds(pin) == (old self).holds(pin) }
   replies
 }
 
@@ -198,6 +223,7 @@ pub fn Session.expire(edit self) -> List<Reply> {
   }
 
   claim every reply in result { reply is :done(_) }
+  claim @stands_behind(result) and @keeps_pins(old self, result)
 
   now = Clock.monotonic()
   var replies = List<Reply>()

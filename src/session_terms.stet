@@ -35,12 +35,67 @@ pub spec fn is_call_for(call: Call, request: Solve) -> Bool {
     and call.scenario.value.tolerates(request.tolerance_percent)
 }
 
-// Whether each proposal among the replies shows the current plan of the call that it names.
+// Whether what the replies say is true of the calls as they now stand.
 pub spec fn Session.stands_behind(self, replies: [Reply]) -> Bool {
   every reply in replies {
-    if reply is :proposal(proposal) {
-      any open in @calls { open.call.is_shown_by(proposal) }
+    match reply {
+      :proposal(proposal) => any open in @calls { open.call.is_shown_by(proposal) }
+      :pinned(pin) => @holds(pin)
+      :done(done) => not @has(done.call)
+      :started(_) | :settled(_) | :error(_) => true
     }
+  }
+}
+
+pub spec fn Session.holds(self, pin: Pinned) -> Bool {
+  any open in @calls {
+    open.call.id == pin.call and open.call.has_pin(pin.district, pin.representative)
+  }
+}
+
+// Whether the replies account for every change of pins. A pin comes only with its acknowledgment,
+// and goes only with its call's `done`.
+pub spec fn Session.keeps_pins(self, before: Session, replies: [Reply]) -> Bool {
+  every pin: Pinned {
+    if before.holds(pin) {
+      @holds(pin) or any reply in replies { reply is :done(done) and done.call == pin.call }
+    } else if @holds(pin) {
+      replies is [:pinned(added), ..] and added.call == pin.call and added.district == pin.district
+    } else {
+      true
+    }
+  }
+}
+
+// Whether the replies acknowledge just this pin, and give the number of the proposal that stands.
+spec fn acknowledges(call: Call, request: Pin, replies: [Reply]) -> Bool {
+  replies is [:pinned(pin), ..]
+    and pin.call == request.call
+    and pin.district == request.district
+    and (request.representative else call.scenario.value.owner_id(request.district))
+      == pin.representative
+    and if replies is [_, :proposal(next)] {
+      next.call == request.call and next.number == pin.proposal == call.proposal_count + 1
+    } else {
+      replies.size == 1 and pin.proposal == call.proposal_count
+    }
+}
+
+spec fn Session.is_acknowledged(self, request: Pin, replies: [Reply]) -> Bool {
+  any open in @calls {
+    open.call.id == request.call and acknowledges(open.call, request, replies)
+  }
+}
+
+// Whether today's territories obey the rules, and this pin and those so far are to today's owners.
+spec fn Session.must_accept(self, request: Pin) -> Bool {
+  any open in @calls {
+    scenario = open.call.scenario.value
+    open.call.id == request.call
+      and obeys_rules_today(scenario)
+      and open.call.has_only_todays_pins()
+      and scenario.owner_id(request.district) is some(owner)
+      and (request.representative is none or request.representative == owner)
   }
 }
 
