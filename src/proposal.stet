@@ -64,6 +64,41 @@ pub spec fn ids_owned_by(scenario: Scenario, owners: [Size], person: Int, count:
   }
 }
 
+// Whether the district is listed once in this representative's territory, and in nobody else's.
+pub spec fn Proposal.gives(self, district: Id, representative: Id) -> Bool {
+  @territories.any(territory => territory.representative == representative)
+    and every territory in @territories {
+      territory.districts.count_of(district)
+        == if territory.representative == representative { 1 } else { 0 }
+    }
+}
+
+// Each district has exactly one representative, by the ids that a manager reads.
+pub proof fn gives_each_district_to_its_owner(proposal: Proposal, scenario: Scenario, plan: Plan) {
+  claim if proposal.shows(scenario, plan) and plan.is_valid(scenario) {
+    every at, district in scenario.districts {
+      proposal.gives(district.id, scenario.representatives[plan.owners[at]].id)
+    }
+  }
+
+  prove every at, district in scenario.districts {
+    every person in 0..scenario.representatives.size {
+      ids_owned_by(scenario, plan.owners, person, scenario.districts.size).count_of(district.id)
+        == if plan.owners.get(at) == person { 1 } else { 0 }
+    }
+  } by {
+    listed_once(scenario, plan.owners, person, at, scenario.districts.size)
+  }
+}
+
+proof fn listed_once(scenario: Scenario, owners: [Size], person: Int, at: Size, count: Size) {
+  require at < scenario.districts.size, count <= scenario.districts.size
+  claim ids_owned_by(scenario, owners, person, count).count_of(scenario.districts[at].id)
+    == if at < count and owners.get(at) == person { 1 } else { 0 }
+
+  if count > 0 { listed_once(scenario, owners, person, at, count - 1) }
+}
+
 pub fn describe(call: Id, number: Int, scenario: Scenario, plan: Plan) -> Proposal {
   require plan.owners.size == scenario.districts.size
   claim result.call == call and result.number == number and result.shows(scenario, plan)

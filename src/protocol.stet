@@ -64,10 +64,21 @@ pub type Code =
   | shutting_down
 
 pub fn parse(line: [u8]) -> Request {
+  claim if succeeds { json.means_strictly(json.unmarked(line), result) }
+  claim every request: Request {
+    if is_utf8(json.unmarked(line)) and json.means_strictly(json.unmarked(line), request) {
+      succeeds
+    }
+  }
+
   json.decode_strict<Request>(line) catch e {
     call = json.try_decode<CallName>(line.utf8_lossy())?.call
     fail Refusal { call, code: :bad_request, message: e.public_message() }
   }
 }
 
-pub fn Reply.line(self) -> Text { json.encode(self) + "\n" }
+pub fn Reply.line(self) -> Text {
+  claim json.means(result, self) and result.ends_with("\n")
+
+  json.encode(self) + "\n"
+}

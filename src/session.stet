@@ -8,6 +8,7 @@ import server/config
 import server/listener
 import ./call { Call, PinError }
 import ./plan { obeys_rules_today }
+import ./proposal { Proposal, gives_each_district_to_its_owner }
 import ./protocol { CallName, Code, Done, Ending, Pin, Pinned, Refusal, Reply, Request, Solve }
 import ./scenario { Id, InvalidScenario, Scenario }
 import ./valid_input { is_valid_today }

@@ -114,3 +114,28 @@ spec fn Session.has_excuse(self, id: Id, refusal: Refusal) -> Bool {
     or config.has_memory_for_growth returned false
     or refusal.code is :failed
 }
+
+pub proof fn proposals_honor_pins(session: Session, replies: [Reply]) {
+  require session.stands_behind(replies)
+  claim every reply in replies {
+    if reply is :proposal(proposal) {
+      session.has(proposal.call) and every pin: Pinned {
+        if pin.call == proposal.call and session.holds(pin) {
+          proposal.gives(pin.district, pin.representative)
+        }
+      }
+    }
+  }
+
+  prove every open in session.calls {
+    every shown: Proposal {
+      every pin: Pinned {
+        if open.call.is_shown_by(shown) and open.call.has_pin(pin.district, pin.representative) {
+          shown.gives(pin.district, pin.representative)
+        }
+      }
+    }
+  } by {
+    gives_each_district_to_its_owner(shown, open.call.scenario.value, open.call.latest.value)
+  }
+}

@@ -6,9 +6,9 @@ import tasks
 import server/listener
 import ./protocol { Refusal, Reply }
 import ./session { Session }
+import ./writer { Writer, keeps_promises, turn_keeps_promises }
 
 const max_line_size = 16 << 20
-const max_unanswered_size = 4 * max_line_size
 const pause_between_rounds = 5ms  // in which requests are answered
 const never_woken = tasks.Notify.new()
 
@@ -24,34 +24,43 @@ pub fn handle_connection(edit connection: listener.Connection) {
 }
 
 fn converse(edit connection: listener.Connection, take session: Session) {
-  var lines = LineReader {}, next_round_at = Clock.monotonic()
+  // Every reply goes through one Writer, whose rule about pins thus covers the whole connection.
+  claim Writer.new.calls.size <= 1
+  claim never uses network.io except [
+    Writer.write,
+    listener.Connection.read_line,
+    listener.Connection.wait_for_more_input_or,
+  ]
+
+  var writer = Writer.new(), lines = LineReader {}, next_round_at = Clock.monotonic()
   loop {
+    invariant keeps_promises(session, writer.sent)
+
     if session.is_searching() and Clock.monotonic() >= next_round_at {
-      send(edit connection, session.search())
+      spec before_round = session
+      found = session.search()
+      proof turn_keeps_promises(writer.sent, before_round, session, found)
+      writer.send(edit connection, found)
       next_round_at = Clock.monotonic() + pause_between_rounds
     }
 
     connection.mark_idle()
     deadline = if session.is_searching() { next_round_at } else { session.next_deadline() }
     received = lines.read(edit connection, deadline)
-    send(edit connection, session.expire())
+    spec before_expiry = session
+    ended = session.expire()
+    proof turn_keeps_promises(writer.sent, before_expiry, session, ended)
+    writer.send(edit connection, ended)
     if received is some(line) {
+      spec before_request = session
       replies = session.answer(line)
-      send(edit connection, replies)
+      proof turn_keeps_promises(writer.sent, before_request, session, replies)
+      writer.send(edit connection, replies)
 
       // A client whose line names no call may be speaking some other protocol.
       if replies is [:error(refusal)] and refusal.call is none { return }
     }
   }
-}
-
-// Keeps reading as it sends, since a client may write several large scenarios before it reads.
-fn send(edit connection: listener.Connection, replies: [Reply]) {
-  for reply in replies {
-    connection.send_while_reading(reply.line(), max_unanswered_size)
-  }
-
-  connection.mark_idle()
 }
 
 // Remembers how much of a partial line has no newline, so that a long one is scanned only once.
