@@ -1,5 +1,8 @@
+import json
+import random
 import sim
 import ./client
+import ./manager { Manager, random_request }
 
 pub fn break_search(edit session: Session, id: Id, owners: [Size]) {
   position = session.calls.find_where(open => open.call.id == id) else panic("that call is open")
@@ -17,4 +20,72 @@ test "a pin that panics is refused, and leaves every call as it was" {
   expect gist(session.answer(client.pin("q", "b"))) == ["q failed"]
   expect session.calls.all(open => open.call.pins.all(pin => pin is none))
   expect gist(session.answer(client.pin("r", "b"))) == ["r pinned b ann #1"]
+}
+
+type Name = q | r
+type Step = search | pin(call: Name, district: u8, person: u8?) | restart(call: Name, seed: u16)
+
+fn solve_line(manager: Manager) -> Text { json.encode(Request.solve(manager.request)) }
+
+// Two managers share a connection. Each call also runs alone on another, where it gets the same
+// requests and as many rounds, and has to give the same replies.
+fn run_two_calls(seed: Int, steps: [Step]) {
+  var together = Session.new(), alone = [Session.new(), Session.new()]
+  var managers = [Manager(random_request("q", seed)), Manager(random_request("r", seed + 1))]
+  for at in 0..2 {
+    ask(edit together, edit alone[at], edit managers[at], solve_line(managers[at]))
+  }
+
+  for step in steps {
+    match step {
+      :search => {
+        turn = together.calls.first_where(open => not open.call.is_settled()) else continue
+        at = if turn.call.id == "q" { 0 } else { 1 }
+        replies = together.search()
+        expect replies == alone[at].search()
+        managers[at].read(replies)
+      }
+      :pin(name, district, person) => {
+        at = Int(name)
+        request = managers[at].request
+        line = client.pin(
+          request.call,
+          "d{district % request.districts.size}",
+          person.map(number => Id("r{number % request.representatives.size}")),
+        )
+        ask(edit together, edit alone[at], edit managers[at], line)
+      }
+      :restart(name, new_seed) => {
+        at = Int(name)
+        ask(edit together, edit alone[at], edit managers[at], client.stop(name.name))
+        managers[at] = Manager(random_request(name.name, new_seed))
+        ask(edit together, edit alone[at], edit managers[at], solve_line(managers[at]))
+      }
+    }
+  }
+}
+
+fn ask(edit together: Session, edit alone: Session, edit manager: Manager, line: Str) {
+  replies = together.answer(line)
+  expect replies == alone.answer(line)
+  manager.read(replies)
+}
+
+test "a manager can check every reply, and sees nothing of the other call" (
+  seed: u16,
+  steps: List<Step>,
+) {
+  run_two_calls(seed, steps)
+}
+
+test "each proposal beats the last, with pins between the rounds" {
+  seed = each(0..150)
+  var rng = random.new(seed), steps = List<Step>()
+  for _ in 0..6 {
+    steps.extend([Step.search, :search, :search])
+    person = if rng.chance(0.5) { u8.of(rng.below(4)) } else { none }
+    steps.push(:pin(Name.all[rng.below(2)], u8(rng.below(12)), person))
+  }
+
+  run_two_calls(seed, steps)
 }

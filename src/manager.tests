@@ -1,0 +1,158 @@
+// A manager who checks one call's replies against the request, as README.md describes them. It goes
+// by ids, and shares no code with the server.
+import random
+import ./proposal { Move, Proposal }
+import ./protocol { Pinned, Reply, Solve }
+import ./scenario { DistrictInput, Hours, Id, Percent, RepresentativeInput }
+
+// A connected map of up to 12 districts, listed in no particular order. In one map of three, some
+// of today's owners are scrambled, which usually breaks the rules.
+pub fn random_request(call: Id, seed: Int) -> Solve {
+  var rng = random.new(seed), districts = List<DistrictInput>()
+  count = 2 + rng.below(3)
+  for at in 0..count + rng.below(9) {
+    var district = DistrictInput {
+      id: "d{at}",
+      neighbors: [],
+      hours: Hours.units(rng.below(8) * 133),
+      accounts: rng.below(4),
+      owner: "r{at}",
+    }
+
+    if at > 0 {
+      parent = districts[rng.below(at)]
+      district.neighbors.push(parent.id)
+      if at >= count { district.owner = parent.owner }
+    }
+
+    for other in 0..at {
+      if rng.chance(0.2) { districts[other].neighbors.push(district.id) }
+    }
+
+    districts.push(district)
+  }
+
+  if rng.below(3) == 0 {
+    for edit district in districts {
+      if rng.chance(0.3) { district.owner = "r{rng.below(count)}" }
+    }
+  }
+
+  var representatives =
+    List.filled_by(count, at => RepresentativeInput { id: "r{at}", home: "d{at}" })
+  rng.shuffle(edit districts)
+  rng.shuffle(edit representatives)
+  tolerance_percent: Percent = if rng.chance(0.5) { 1 } else { 30 }
+  Solve {
+    call,
+    districts,
+    representatives,
+    max_accounts_moved: rng.below(14),
+    tolerance_percent,
+    seed,
+  }
+}
+
+pub type Manager {
+  pub request: Solve,
+  pins: List<Pinned> = [],
+  latest: Proposal? = none,
+  is_forced: Bool = false,  // whether a pin has made the latest proposal obsolete
+}
+
+pub fn Manager.new(take request: Solve) -> Manager { Manager { request } }
+
+// Takes the replies to one request, or from one round of the search.
+pub fn Manager.read(edit self, replies: [Reply]) {
+  for reply in replies {
+    match reply {
+      :proposal(proposal) => @read_proposal(proposal)
+      :pinned(pin) => @read_pin(pin)
+      :done(done) => expect done.reason is not :failed and @latest?.number == done.proposals
+      :error(refusal) => expect refusal.code is :bad_pin | :no_plan | :unknown_call
+      :started(_) | :settled(_) => {}
+    }
+  }
+
+  expect not @is_forced
+}
+
+fn Manager.read_pin(edit self, pin: Pinned) {
+  latest = @latest else panic("a pin comes after proposal 1")
+  @is_forced = owner_in(latest, pin.district) != pin.representative
+  expect pin.proposal == latest.number + if @is_forced { 1 } else { 0 }
+  @pins.push(pin)
+}
+
+fn Manager.read_proposal(edit self, proposal: Proposal) {
+  expect proposal.call == @request.call and proposal.number == (@latest?.number else 0) + 1
+  for pin in @pins {
+    expect owner_in(proposal, pin.district) == pin.representative
+  }
+
+  check_territories(@request, proposal)
+  check_numbers(@request, proposal)
+  if @latest is some(last) and not @is_forced {
+    expect rank(@request, proposal) < rank(@request, last)
+  }
+
+  @latest = proposal
+  @is_forced = false
+}
+
+fn owner_in(proposal: Proposal, district: Id) -> Id {
+  [territory] = proposal.territories.filter(each => each.districts.has(district))
+    else panic("{district} should have exactly one representative")
+  territory.representative
+}
+
+fn check_territories(request: Solve, proposal: Proposal) {
+  expect proposal.territories.sum(territory => territory.districts.size) == request.districts.size
+  expect proposal.territories.map(each => each.representative)
+    == request.representatives.map(each => each.id)
+  for at, territory in proposal.territories {
+    members = request.districts.filter(district => territory.districts.has(district.id))
+    expect territory.hours.units == members.sum(district => district.hours.units)
+
+    var joined = members.filter(district => district.id == request.representatives[at].home)
+    expect joined.size == 1
+    for _ in members {
+      joined = members.filter(
+        a => joined.any(b => a.id == b.id or a.neighbors.has(b.id) or b.neighbors.has(a.id))
+      )
+    }
+
+    expect joined == members
+  }
+}
+
+fn check_numbers(request: Solve, proposal: Proposal) {
+  moves = request.districts.map(district => Move {
+    district: district.id,
+    from: district.owner,
+    to: owner_in(proposal, district.id),
+    accounts: district.accounts,
+  })
+
+  expect proposal.moves == moves.filter(move => move.from != move.to)
+  expect proposal.accounts_moved == proposal.moves.sum(move => move.accounts)
+  expect proposal.accounts_moved <= request.max_accounts_moved
+
+  mean = mean_workload(request)
+  variance = proposal.territories.sum(each => (F64(each.hours.units) - mean).powi(2))
+    / F64(proposal.territories.size)
+  expect (F64(proposal.imbalance_hours.units) - variance.sqrt()).abs() < 0.500001
+}
+
+// In hundredths of an hour.
+fn mean_workload(request: Solve) -> F64 {
+  F64(request.districts.sum(district => district.hours.units)) / F64(request.representatives.size)
+}
+
+// Lower is better.
+fn rank(request: Solve, proposal: Proposal) -> (Int, Int, Int, Int) {
+  imbalance = proposal.imbalance_hours.units
+  is_even =
+    F64(imbalance) <= mean_workload(request) * F64(request.tolerance_percent.units) / 10_000.0
+  (if is_even { 0 } else { imbalance }, proposal.accounts_moved, proposal.moves.size, imbalance)
+}
