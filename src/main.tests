@@ -126,6 +126,16 @@ test "a call ends when its time is up, even with half a request waiting" with sc
   })
 }
 
+test "a pin wakes a settled search, but doesn't extend the call's time" with scenarios {
+  with_server(() => {
+    expect gist(send("a", solve("q"))).last() == "q settled"
+    wait(25s)
+    expect gist(send("a", pin("q", "c"))) == ["q pinned c ann #3", "q #3 abc|d", "q settled"]
+    wait(5s)
+    expect gist(receive("a")) == ["q time_up"]
+  })
+}
+
 test "a manager may just listen for as long as a call is open" with scenarios {
   with_server(() => {
     _ = send("a", solve("q").replace(`"solve",`, `"solve","seconds":300,`))
@@ -205,6 +215,21 @@ test "a client that stalls in the middle of a line is dropped, even with a call 
     )
     wait(61s)
     expect gist(receive("a")) == ["- idle"]
+  })
+}
+
+test "a client that stops reading is dropped after a minute, and holds up nobody" with scenarios {
+  with_server(() => {
+    long = solve("long").replace(`"solve",`, `"solve","seconds":300,`)
+    flood = long + "\n" + "{stop("x".repeat(64))}\n".repeat(2_000)
+    for connection in ["late", "gone"] { _ = write_bytes(connection, flood, 0s) }
+    expect gist(send("other", solve("q"))).has("q #2 ab|cd")
+
+    wait(55s)
+    expect gist(receive("late")).count(line => line.ends_with("unknown_call")) == 2_000
+    wait(10s)
+    expect gist(send("late", stop("long"))) == ["long stopped"]
+    expect write_bytes("gone", "", 1s).is_closed()
   })
 }
 

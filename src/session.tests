@@ -89,3 +89,23 @@ test "each proposal beats the last, with pins between the rounds" {
 
   run_two_calls(seed, steps)
 }
+
+test "the calls that are still searching take turns" {
+  var session = Session.new()
+  for id in ["q", "r", "s"] { _ = session.answer(client.solve(id)) }
+  for id in ["q", "r", "s"] { expect gist(session.search()) == ["{id} #2 ab|cd"] }
+}
+
+// Everything that one call says, until it settles.
+fn replies_to(request: Solve) -> List<Reply> {
+  var session = Session.new()
+  var replies = session.answer(json.encode(Request.solve(request)))
+  while session.is_searching() { replies.append(session.search()) }
+  replies
+}
+
+test "the seed decides which proposals are made" {
+  requests = List.filled_by(40, seed => random_request("q", seed))
+  expect requests.all(request => replies_to(request) == replies_to(request))
+  expect requests.any(request => replies_to(request) != replies_to(Solve { ..request, seed: -1 }))
+}
