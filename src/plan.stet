@@ -159,7 +159,6 @@ pub fn steps_from_home(scenario: Scenario, owners: [Size]) -> List<Size?> {
 
     distance = steps[district] else panic("a district is reached before it's queued")
     for count, neighbor in scenario.districts[district].neighbors {
-      invariant has_homes(scenario, owners, steps)
       invariant every at, found in steps {
         found is none
           or at == district

@@ -144,7 +144,6 @@ pub fn Scenario.new(
   })
 
   is_reached = reach_from_homes(numbered, people)
-  prove valid_input.is_closed(districts, representatives, is_reached)
   prove every at in 0..districts.size {
     every steps: Size {
       if leads_home(districts, representatives, at, steps) { is_reached[at] }
@@ -180,13 +179,6 @@ fn find_borders(districts: [DistrictInput], positions: Map<Text, Size>) -> List<
 
   var borders = List.filled(districts.size, List<Size>())
   for here, district in districts {
-    invariant every a, neighbors in borders {
-      every b: Size {
-        neighbors.has(b)
-          == (a < here and lists(districts, a, b) or b < here and lists(districts, b, a))
-      }
-    }
-
     for count, id in district.neighbors {
       invariant every a, neighbors in borders {
         every b: Size {

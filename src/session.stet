@@ -200,11 +200,7 @@ pub fn Session.search(edit self) -> List<Reply> {
 
   position = @calls.find_where(open => not open.call.is_settled()) else return []
   before = @calls[position].call
-  call = contain(() => {
-    var after = before
-    after.advance()
-    after
-  }) else return [@end(position, :failed)]
+  call = after_a_round(before) else return [@end(position, :failed)]
 
   var replies = List<Reply>()
   if call.proposal_count > before.proposal_count { replies.push(:proposal(call.proposal())) }
@@ -212,9 +208,22 @@ pub fn Session.search(edit self) -> List<Reply> {
   deadline = @calls.remove(position).deadline
   @calls.push(OpenCall { call, deadline })
 
-  // Naming this fact keeps the proof about pins short.
-  prove every pin: Pinned { @holds(pin) == (old self).holds(pin) }
+  // The round has changed no pins, and only the order of the calls.
+  proof has_no_new_pins(self, old self)
+  proof has_no_new_pins(old self, self)
   replies
+}
+
+fn after_a_round(before: Call) -> Call? {
+  claim if succeeds and result is some(call) {
+    call.id == before.id and call.pins == before.pins and identical(call.scenario, before.scenario)
+  }
+
+  contain(() => {
+    var after = before
+    after.advance()
+    after
+  })
 }
 
 // Ends the calls whose time is up.

@@ -139,3 +139,17 @@ pub proof fn proposals_honor_pins(session: Session, replies: [Reply]) {
     gives_each_district_to_its_owner(shown, open.call.scenario.value, open.call.latest.value)
   }
 }
+
+proof fn has_no_new_pins(session: Session, other: Session) {
+  require every open in session.calls {
+    any was in other.calls {
+      was.call.id == open.call.id
+        and was.call.pins == open.call.pins
+        and identical(was.call.scenario, open.call.scenario)
+    }
+  }
+
+  claim every pin: Pinned {
+    if session.holds(pin) { other.holds(pin) }
+  }
+}

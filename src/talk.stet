@@ -20,10 +20,6 @@ pub const options: listener.Options = listener.Options {
 }
 
 pub fn handle_connection(edit connection: listener.Connection) {
-  converse(edit connection, Session.new())
-}
-
-fn converse(edit connection: listener.Connection, take session: Session) {
   // Every reply goes through one Writer, whose rule about pins thus covers the whole connection.
   claim Writer.new.calls.size <= 1
   claim never uses network.io except [
@@ -32,6 +28,10 @@ fn converse(edit connection: listener.Connection, take session: Session) {
     listener.Connection.wait_for_more_input_or,
   ]
 
+  converse(edit connection, Session.new())
+}
+
+fn converse(edit connection: listener.Connection, take session: Session) {
   var writer = Writer.new(), lines = LineReader {}, next_round_at = Clock.monotonic()
   loop {
     invariant keeps_promises(session, writer.sent)
@@ -39,6 +39,8 @@ fn converse(edit connection: listener.Connection, take session: Session) {
     if session.is_searching() and Clock.monotonic() >= next_round_at {
       spec before_round = session
       found = session.search()
+
+      // Each turn's replies may be sent, because they're true of the session as that turn left it.
       proof turn_keeps_promises(writer.sent, before_round, session, found)
       writer.send(edit connection, found)
       next_round_at = Clock.monotonic() + pause_between_rounds
@@ -49,11 +51,15 @@ fn converse(edit connection: listener.Connection, take session: Session) {
     received = lines.read(edit connection, deadline)
     spec before_expiry = session
     ended = session.expire()
+
+    // A call's pins are released as its `done` is sent.
     proof turn_keeps_promises(writer.sent, before_expiry, session, ended)
     writer.send(edit connection, ended)
     if received is some(line) {
       spec before_request = session
       replies = session.answer(line)
+
+      // A pin is held by the time that it's acknowledged.
       proof turn_keeps_promises(writer.sent, before_request, session, replies)
       writer.send(edit connection, replies)
 
