@@ -96,3 +96,11 @@ test "a call remembers its first proposal and the 31 before the latest" {
 pub fn break_search(edit call: Call, owners: [Size]) {
   call.search = search.search_from(copy owners)
 }
+
+test "a pin holds when the pass in progress has already traded that district away" {
+  var call = start(grid(["AaaaaaaB"], 9))
+  call.search = search.search_from(drawn(["aaaaaabb"]))
+  call.pin(6, 0)
+  while not call.is_settled() { call.advance() }
+  expect call.latest.owners == drawn(["aaaaaaab"])
+}

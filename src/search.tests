@@ -38,7 +38,7 @@ test "with no allowance, only districts without accounts move" {
   expect settle(scenario, no_pins(scenario)).owners == drawn(["aaaabb"])
 }
 
-// A search with a bug, which carries on from these owners whatever rules they break.
+// A search in the middle of a pass, which carries on from these owners whatever rules they break.
 pub fn search_from(take owners: List<Size>) -> Search {
   Search { rng: random.new(0), pass: Pass { owners, price: 0.0, heat: 0.0, sweeps: 2 } }
 }
