@@ -6,6 +6,7 @@
 - **What if today's territories already break the rules?** The server mends them, and counts those moves against the allowance. If it finds no way to, it refuses the scenario.
 - **How much balance is worth moving an account?** The spec gives only a cap. Balance comes first until it's within 1% of the mean workload, which a scenario may change, and then fewer moves do.
 - **Should territories be compact?** The spec only asks that they be connected, so borders can be ragged. Smoothing them would cost some balance, or move more accounts.
+- **What should a manager see if the server hits a bug in one call?** That call ends as `failed`, or that request is refused, and the connection's other calls carry on. Closing the connection would be simpler for clients, but would lose their other pins.
 - **Who may call?** The spec names no sign-in, so anyone who can reach the port may. Nothing is saved, and a connection sees only its own calls.
 
 ## Rules that must always hold

@@ -59,19 +59,32 @@ A connection may have 16 calls open, for up to 3,600 seconds each, and a line ma
 
 ## What's proved, and what isn't
 
-**Checked on every plan.** The search and the repairs only suggest owners, and aren't proved. Each suggestion goes through a check before it's proposed. It's proved that the check passes nothing that breaks these rules, and that a call's current plan never does:
+**Checked on every plan.** The search and the repairs only suggest owners, and aren't proved. Each suggestion goes through a check before it's proposed. It's proved that the check passes exactly the plans that obey these rules, and that a call's current plan always does:
 - Each district has exactly one representative.
 - Each territory is connected and includes its representative's home.
 - No more accounts move than allowed.
 - Each pinned district is with the representative that it's pinned to.
 
-**Also proved:**
-- A call never drops or changes a pin that it has accepted, and a refused one leaves it as it was.
-- A call doesn't refuse a pin that agrees with its current plan, or with a remembered plan that honors the other pins.
-- A proposal lists exactly the current plan's territories, with their true hours and the true number of accounts moved.
+What the search finds is also checked to be better than the latest proposal, and that comparison is proved to be the one described above. If it fails either check, that call ends as `failed`.
 
-**Only tested:** turning a request into a scenario or a pin, writing replies and keeping them in order, keeping calls apart, a proposal's `moves` and `imbalance_hours`, that the check passes every valid plan, that nothing panics, and how good the plans are. The search matches an exhaustive one on 500 small maps, but needn't find the best plan in general. test/largest.py rechecks the rules on what the built server sends, at the largest sizes.
+**Also proved:**
+- *Your scenario.* A call works on the borders, owners, homes, hours, accounts, allowance and tolerance in its `solve` line, and they never change.
+- *Its proposals.* Each shows exactly its call's current plan, with the true `territories`, `hours`, `moves`, `accounts_moved` and `imbalance_hours`, which is rounded to the nearest hundredth.
+- *Your pins.* `pinned` names the district and the representative that you asked for. From then until that call's `done`, every proposal that's sent for it lists the district once, under that representative. A pin makes a new proposal only if the latest one doesn't honor it.
+- *Your other calls.* A request changes only the call that it names, a round of the search changes only one call, and a refused request changes nothing.
+- *Valid territories are accepted.* If a scenario is within the limits, has no repeated or unknown id and no district that borders itself, and today's territories obey the rules, they come back as proposal 1. As long as every pin is then to today's owner, none is refused. The exceptions are a call name that's in use, a connection with 16 calls open, a server that's short of memory, and `failed`.
+- *Earlier proposals can be pinned.* A call remembers its first proposal and the 31 before the latest. It accepts a pin that one of those, or the latest, honors along with the other pins.
+
+**Where the proofs stop.** They don't say that work finishes or never panics, so they don't rule out `failed`. They rely on Stet's libraries for JSON, tasks and sockets. The rule about pins is proved of what's written to the connection. The others are proved of the replies that a connection's calls make, and passing those on is only tested. That earlier proposals can be pinned is proved of a call, once the pin's ids have been found.
+
+**Only tested:**
+- That every reply is sent, and in order, along with the time limits, the calls' turns and the wording of errors.
+- That a panic ends only its own call or request. The tests plant one in a search and one in a pin, since no request is known to cause one.
+- That a bad scenario is refused, mending today's territories, and finding a plan for any other pin.
+- How good the plans are. The search matches an exhaustive one on 500 small maps, but needn't find the best plan in general.
+
+src/manager.tests rechecks the rules and the order of proposals from the request's ids, with code of its own, on generated maps and pins. test/largest.py rechecks the rules on what the built server sends, at the largest sizes.
 
 ## Code
 
-A request goes from src/talk.stet (the connection) through session.stet (its calls) to call.stet (one scenario and its pins). plan.stet has the rules and the check. search.stet and repair.stet suggest plans, by making the trades in board.stet.
+A request goes from src/talk.stet (the connection) through session.stet (its calls) to call.stet (one scenario and its pins), and replies leave through writer.stet. plan.stet has the rules and the check. search.stet and repair.stet suggest plans, by making the trades in board.stet. valid_input.stet and session_terms.stet are only for proofs.
