@@ -178,6 +178,15 @@ test "a mistake in a call is explained, and the connection carries on" with scen
   })
 }
 
+// Some Windows tools begin each file with this mark.
+test "a mistake after a byte-order mark doesn't end the connection's other calls" with scenarios {
+  with_server(() => {
+    expect gist(send("a", "\u{feff}" + solve("q")))[0] == "q started"
+    expect gist(send("a", "\u{feff}" + solve("r").replace("10.5", "-1"))) == ["r bad_request"]
+    expect gist(send("a", stop("q"))) == ["q stopped"]
+  })
+}
+
 test "a line that names no call closes the connection" with scenarios {
   with_server(() => {
     reply = write_bytes("a", "hello\n{solve("q")}\n", 1s)

@@ -35,3 +35,9 @@ test "a scenario's optional fields have their defaults" {
   expect request.tolerance_percent == 1 and request.seconds == 30 and request.seed == 0
   expect request.districts[3].accounts == 1
 }
+
+test "a refusal names its call, even if another field isn't UTF-8" {
+  latin_1: List<u8> = [0xe9]
+  line = concat([`{"type":"pin","district":"`, latin_1, `","call":"q"}`])
+  expect parse(line) fails Refusal { call: some("q"), code: :bad_request, .. }
+}
