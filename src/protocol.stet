@@ -72,9 +72,14 @@ pub fn parse(line: [u8]) -> Request {
   }
 
   json.decode_strict<Request>(line) catch e {
-    call = json.try_decode<CallName>(line.utf8_lossy())?.call
-    fail Refusal { call, code: :bad_request, message: e.public_message() }
+    fail Refusal { call: named_call(line), code: :bad_request, message: e.public_message() }
   }
+}
+
+// Returns the call that a line of JSON names, whatever is wrong with its other fields.
+fn named_call(line: [u8]) -> Id? {
+  name = json.decode<CallName>(line.utf8_lossy()) catch _ { return none }
+  name.call
 }
 
 pub fn Reply.line(self) -> Text {
