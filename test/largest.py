@@ -8,6 +8,7 @@ import statistics
 import subprocess
 import time
 from concurrent.futures import ThreadPoolExecutor
+from contextlib import contextmanager
 
 PORT = int(os.environ["PORT"])
 
@@ -224,19 +225,39 @@ def test_line_over_the_limit():
     assert call.read_until("error")["code"] == "too_long"
 
 
-def main():
+def test_request_too_large_for_memory_spares_other_calls():
+    call = Call(make_scenario(grid(5, 5), 2, 0.1))
+    huge = make_scenario(grid(5, 5), 2, 0.1)
+    huge["districts"][0]["neighbors"] = ["x"] * 4_000_000
+    call.socket.sendall(encode("solve", "huge", **huge))
+    refusal = call.read_until("error")
+    assert (refusal["call"], refusal["code"]) == ("huge", "failed"), refusal
+    call.stop()
+
+
+MEMORY_LIMITS = {test_request_too_large_for_memory_spares_other_calls: "256M"}
+
+
+@contextmanager
+def running_server(memory):
     command = [os.environ["PROGRAM"], "--listen", f"127.0.0.1:{PORT}"]
-    with subprocess.Popen(command, stdout=subprocess.PIPE) as server:
+    settings = {"STET_MEMORY": memory} if memory else {}
+    with subprocess.Popen(command, stdout=subprocess.PIPE, env=os.environ | settings) as server:
         try:
             assert server.stdout.readline().startswith(b"listening on ")
-            for name, test in globals().items():
-                if name.startswith("test_"):
-                    started = time.monotonic()
-                    test()
-                    print(f"{name}: {time.monotonic() - started:.1f}s", flush=True)
+            yield
         finally:
             server.terminate()
     assert server.returncode == 0
+
+
+def main():
+    for name, test in globals().items():
+        if name.startswith("test_"):
+            started = time.monotonic()
+            with running_server(MEMORY_LIMITS.get(test)):
+                test()
+            print(f"{name}: {time.monotonic() - started:.1f}s", flush=True)
 
 
 if __name__ == "__main__":
