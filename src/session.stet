@@ -27,6 +27,9 @@ pub fn Session.new() -> Session { Session {} }
 pub fn Session.answer(edit self, line: [u8]) -> List<Reply> {
   claim if succeeds { @stands_behind(result) and @keeps_pins(old self, result) }
 
+  // Long work goes through `contain`, so a panic or a limit there can't end the connection.
+  claim never uses tasks except [contain, config.has_memory_for_growth]
+
   // A refused request changes nothing.
   claim if succeeds and result.any(reply => reply is :error(_)) { identical(self, old self) }
 
@@ -190,6 +193,7 @@ table explain(error: PinError) -> (Code, Str) {
 
 // Gives the next call a round of its search.
 pub fn Session.search(edit self) -> List<Reply> {
+  claim never uses tasks except [contain]
   claim if succeeds { @keeps_terms(old self) }
   claim if succeeds { @stands_behind(result) and @keeps_pins(old self, result) }
 
