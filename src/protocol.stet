@@ -77,7 +77,7 @@ pub fn parse(line: [u8]) -> Request {
 }
 
 // Returns the call that a line of JSON names, whatever is wrong with its other fields.
-fn named_call(line: [u8]) -> Id? {
+pub fn named_call(line: [u8]) -> Id? {
   name = json.decode<CallName>(line.utf8_lossy()) catch _ { return none }
   name.call
 }

@@ -60,7 +60,13 @@ pub fn Session.answer(edit self, line: [u8]) -> List<Reply> {
     }
   }
 
-  @carry_out(compute(() => protocol.parse(line))) catch Refusal(refusal) { [:error(refusal)] }
+  @carry_out(read_request(line)) catch Refusal(refusal) { [:error(refusal)] }
+}
+
+// Parsing takes several times a line's size in memory, and finding just its call takes far less.
+fn read_request(line: [u8]) -> Request {
+  contain(() => protocol.parse(line))
+    else fail fault(contain(() => protocol.named_call(line)) else none)
 }
 
 fn Session.carry_out(edit self, request: Request) -> List<Reply> {
@@ -264,21 +270,18 @@ fn Session.position(self, id: Id) -> Size {
     else fail Refusal { call: id, code: :unknown_call, message: "that call isn't open" }
 }
 
-fn fault(call: Id) -> Refusal {
+fn fault(call: Id?) -> Refusal {
   Refusal { call, code: :failed, message: "the server failed on this request" }
 }
 
-// Like `compute`, for one call's work. It returns none if that panics or goes over a limit, which
-// would otherwise end the connection and its other calls too.
-fn contain<E: Copy>(work: pure fn() -> Call fails E) -> Call? {
-  tasks.isolated(() => compute(work)) catch tasks.StopReport(report) {
+// Runs long work on a helper thread, so that it doesn't hold up other connections. It returns none
+// if that panics or goes over a limit, which would otherwise end the connection and all its calls.
+fn contain<R: Copy + Owned, E: Copy>(work: pure fn() -> R fails E) -> R? {
+  tasks.isolated(() => {
+    // A connection has no deadline, so only a shutdown cancels its work.
+    cores.compute(work) else fail listener.EndReason.draining
+  }) catch tasks.StopReport(report) {
     if report.reason is :canceled | :shutdown { fail listener.EndReason.draining }
     none
   }
-}
-
-// Runs long work on a helper thread, so that it doesn't hold up other connections. A connection has
-// no deadline, so only a shutdown cuts the work short.
-fn compute<R: Copy + Owned, E: Copy>(work: pure fn() -> R fails E) -> R {
-  cores.compute(work) else fail listener.EndReason.draining
 }
