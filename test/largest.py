@@ -235,7 +235,32 @@ def test_request_too_large_for_memory_spares_other_calls():
     call.stop()
 
 
-MEMORY_LIMITS = {test_request_too_large_for_memory_spares_other_calls: "256M"}
+def test_searches_that_outgrow_memory_spare_a_small_call():
+    call = Call(make_scenario(grid(5, 5), 2, 0.1))
+    call.read_until("settled")
+    scenario = make_scenario(grid(250, 200), 1000, 0.1, id_size=64)
+    growing = {f"large{number}" for number in range(9)}
+    requests = b"".join(encode("solve", name, seconds=600, **scenario) for name in growing)
+    full_grown = set()
+    with ThreadPoolExecutor(1) as pool:
+        pool.submit(call.socket.sendall, requests)
+        while growing:
+            reply = json.loads(call.lines.readline())
+            # By now, a call remembers as many plans as it ever will.
+            if reply.get("number") == 33:
+                full_grown.add(reply["call"])
+            if reply["call"] in full_grown or reply["type"] in ("error", "done"):
+                growing.discard(reply["call"])
+
+    assert full_grown
+    call.send("stop")
+    assert encode("done", "q", reason="stopped", proposals=call.latest["number"]) in call.lines
+
+
+MEMORY_LIMITS = {
+    test_request_too_large_for_memory_spares_other_calls: "256M",
+    test_searches_that_outgrow_memory_spare_a_small_call: "256M",
+}
 
 
 @contextmanager
