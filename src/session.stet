@@ -15,6 +15,10 @@ import ./valid_input { is_valid_today }
 
 const max_open_calls = 16
 
+// The bytes that it takes to send a proposal, for each district. Running out of memory there would
+// end the connection, so a call searches only while there's this much to spare.
+const sending_room_per_district = 1_000
+
 data OpenCall { call: Call, deadline: MonotonicTime }
 
 pub type Session { calls: List<OpenCall> = [] }  // in the order of their turns to search
@@ -102,7 +106,8 @@ fn Session.solve(edit self, request: Solve) -> List<Reply> {
     fail Refusal { call: id, code: :busy, message: "{max_open_calls} calls are already open" }
   }
 
-  if not config.has_memory_for_growth() {
+  // A new call needs room for its scenario and its plans too.
+  if not config.has_memory_for_growth(2 * sending_room_per_district * request.districts.size) {
     fail Refusal { call: id, code: :busy, message: "the server is short of memory" }
   }
 
@@ -199,7 +204,7 @@ table explain(error: PinError) -> (Code, Str) {
 
 // Gives the next call a round of its search.
 pub fn Session.search(edit self) -> List<Reply> {
-  claim never uses tasks except [contain]
+  claim never uses tasks except [contain, config.has_memory_for_growth]
   claim if succeeds { @keeps_terms(old self) }
   claim if succeeds { @stands_behind(result) and @keeps_pins(old self, result) }
 
@@ -210,6 +215,8 @@ pub fn Session.search(edit self) -> List<Reply> {
 
   position = @calls.find_where(open => not open.call.is_settled()) else return []
   before = @calls[position].call
+  sending_room = sending_room_per_district * before.scenario.districts.size
+  if not config.has_memory_for_growth(sending_room) { return [@end(position, :failed)] }
   call = after_a_round(before) else return [@end(position, :failed)]
 
   var replies = List<Reply>()
