@@ -67,6 +67,21 @@ def make_scenario(neighbors, people, share_allowed, id_size=1, seed=1):
     }
 
 
+def make_drawn_scenario(borders, owners, homes, allowance):
+    """Makes a scenario from pairs of neighbors. Each district has one hour and one account."""
+    districts = [
+        {"id": f"d{at}", "neighbors": [], "hours": 1, "accounts": 1, "owner": f"r{owner}"}
+        for at, owner in enumerate(owners)
+    ]
+    for here, there in borders:
+        districts[here]["neighbors"].append(f"d{there}")
+    return {
+        "districts": districts,
+        "representatives": [{"id": f"r{at}", "home": f"d{home}"} for at, home in enumerate(homes)],
+        "max_accounts_moved": allowance,
+    }
+
+
 def connect():
     return socket.create_connection(("127.0.0.1", PORT), timeout=120)
 
@@ -184,6 +199,20 @@ def test_pin_whose_long_corridor_is_over_the_allowance():
     call = Call(scenario)
     assert not call.pin("d24999", "r0")
     call.stop()
+
+
+def test_mending_a_chain_beside_hubs_is_quick():
+    """Each district of the chain goes back to r1 in turn, beside 17 hubs that never can."""
+    hub_districts, chain = range(4, 21), range(38, 50_000)
+    borders = [(1, 3), (3, chain[0]), *zip(chain, chain[1:])]
+    borders += [(at, hub) for at in chain for hub in [0, *hub_districts]]
+    borders += [(hub, other) for hub in hub_districts for other in [0, hub + 17]]
+    owners = [0, 1, 2, 2] + [1] * 17 + [0] * 17 + [1] * len(chain)
+    with connect() as client, client.makefile("rb") as lines:
+        client.sendall(encode("solve", "q", **make_drawn_scenario(borders, owners, [0, 1, 2], 0)))
+        client.settimeout(30)
+        refusal = json.loads(lines.readline())
+        assert refusal["code"] == "no_plan", refusal
 
 
 def test_evens_out_a_region():
