@@ -14,6 +14,7 @@ import ./scenario { Id, InvalidScenario, Scenario }
 import ./valid_input { is_valid_today }
 
 const max_open_calls = 16
+const max_cpu_per_turn = 20s  // about ten times what the hardest pin takes
 
 // The bytes that it takes to send a proposal, for each district. Running out of memory there would
 // end the connection, so a call searches only while there's this much to spare.
@@ -283,8 +284,11 @@ fn fault(call: Id?) -> Refusal {
 
 // Runs long work on a helper thread, so that it doesn't hold up other connections. It returns none
 // if that panics or goes over a limit, which would otherwise end the connection and all its calls.
-fn contain<R: Copy + Owned, E: Copy>(work: pure fn() -> R fails E) -> R? {
-  tasks.isolated(() => {
+fn contain<R: Copy + Owned, E: Copy>(
+  work: pure fn() -> R fails E,
+  max_cpu: Duration = max_cpu_per_turn,
+) -> R? {
+  tasks.isolated(limits: tasks.Limits { cpu: :total(max_cpu) }, () => {
     // A connection has no deadline, so only a shutdown cancels its work.
     cores.compute(work) else fail listener.EndReason.draining
   }) catch tasks.StopReport(report) {
