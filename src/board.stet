@@ -83,7 +83,9 @@ pub fn Board.offer(edit self, district: Size, to: Size) -> Trade? {
   from = @owners[district]
   if from == to or @pins[district] is not none { return none }
   if @scenario.representatives[from].home == district { return none }
-  if not @scenario.districts[district].neighbors.any(next => @owners[next] == to) { return none }
+  neighbors = @scenario.districts[district].neighbors
+  @neighbors_read += neighbors.size
+  if not neighbors.any(next => @owners[next] == to) { return none }
 
   var districts = @finder.cut_off_by(@scenario, @owners, district)
   if districts.any(each => @pins[each] is not none) { return none }

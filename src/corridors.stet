@@ -7,32 +7,23 @@ import ./scenario { Scenario }
 const cost_per_account = 16
 const cost_of_cutting_off_a_pin = 1 << 30
 
+const max_effort = 30_000_000  // districts and neighbors read, which takes under a second
+
 type Corridors {
   scenario: read Scenario,
   owners: List<Size>,
   is_fixed: List<Bool>,    // a home, a pin or a corridor, which no later corridor may take
   is_secured: List<Bool>,  // joined to its home through fixed districts
   search: graph.Search,
+  effort: Int = 0,
 }
 
 // Each home has to be with its representative already. Districts without a pin may end up cut off,
-// and so may a pinned one that other pins and corridors have walled in.
+// and so may a pinned one, if other pins and corridors have walled it in or this takes too long.
 pub fn join_pins(scenario: Scenario, pins: [Size?], take owners: List<Size>) -> List<Size> {
   var corridors = Corridors(scenario, pins, owners)
-
-  // A corridor may cut off another pin, but each time around secures at least one for good.
-  loop {
-    steps = plan.steps_from_home(scenario, corridors.owners)
-    is_lifeline = lifelines(scenario, pins, corridors.owners, steps)
-    var are_all_joined = true
-    for district, pin in pins {
-      if pin is none or steps[district] is not none { continue }
-      are_all_joined = false
-      if not corridors.join(district, is_lifeline) { return corridors.owners }
-    }
-
-    if are_all_joined { return corridors.owners }
-  }
+  corridors.join_pins(pins)
+  corridors.owners
 }
 
 fn Corridors.new(scenario: Scenario, pins: [Size?], take owners: List<Size>) -> Corridors {
@@ -48,6 +39,27 @@ fn Corridors.new(scenario: Scenario, pins: [Size?], take owners: List<Size>) -> 
   Corridors { scenario, search: graph.Search.new(owners.size), owners, is_fixed, is_secured }
 }
 
+fn Corridors.join_pins(edit self, pins: [Size?]) {
+  // A corridor may cut off another pin, but each time around secures at least one for good.
+  loop {
+    steps = @steps_from_home()
+    is_lifeline = lifelines(@scenario, pins, @owners, steps)
+    var are_all_joined = true
+    for district, pin in pins {
+      if pin is none or steps[district] is not none { continue }
+      are_all_joined = false
+      if @effort > max_effort or not @join(district, is_lifeline) { return }
+    }
+
+    if are_all_joined { return }
+  }
+}
+
+fn Corridors.steps_from_home(edit self) -> List<Size?> {
+  @effort += @scenario.districts.sum(district => 1 + district.neighbors.size)
+  plan.steps_from_home(@scenario, @owners)
+}
+
 // Takes the cheapest corridor from a pinned district toward home. Returns false if there's none.
 fn Corridors.join(edit self, pinned: Size, is_lifeline: [Bool]) -> Bool {
   scenario = @scenario
@@ -61,6 +73,7 @@ fn Corridors.join(edit self, pinned: Size, is_lifeline: [Bool]) -> Bool {
       return true
     }
 
+    @effort += 1 + scenario.districts[district].neighbors.size
     for next in scenario.districts[district].neighbors {
       cost = @cost_to_enter(next, person, is_lifeline[next]) else continue
       _ = @search.relax(graph.Step { to: next, cost })

@@ -5,6 +5,7 @@ import ./corridors
 import ./plan
 import ./scenario { Scenario }
 
+const max_effort = 100_000_000  // under a second
 const max_effort_on_lifelines = 10_000_000
 
 pub fn mend(scenario: Scenario, pins: [Size?], take owners: List<Size>) -> List<Size> {
@@ -32,7 +33,8 @@ fn adopt_stranded(scenario: Scenario, edit owners: List<Size>) {
   }
 }
 
-// Trades districts back to today's owners, until the allowance is met or no more can go back.
+// Trades districts back to today's owners, until the allowance is met, no more can go back, or it
+// has taken too long.
 fn undo_excess_moves(scenario: Scenario, pins: [Size?], take owners: List<Size>) -> List<Size> {
   // A district on a pin's way home can go back if there's another way. But finding out explores the
   // whole corridor each time, which takes too long on a huge one.
@@ -41,6 +43,7 @@ fn undo_excess_moves(scenario: Scenario, pins: [Size?], take owners: List<Size>)
   var board = Board(scenario, pins, owners), queue = Deque<Size>()
   for district in 0..scenario.districts.size { queue.push_back(district) }
   while board.accounts_moved > scenario.max_accounts_moved and queue.pop_front() is some(district) {
+    if board.effort() > max_effort { break }
     if is_lifeline[district] and board.effort() > max_effort_on_lifelines { continue }
     trade = board.offer(district, scenario.districts[district].owner) else continue
     if trade.effect.districts_moved >= 0 or trade.effect.accounts_moved > 0 { continue }
