@@ -83,6 +83,11 @@ test "on these small maps, every pin that some plan could honor is accepted" {
   expect possible > 100 and accepted == possible
 }
 
+test "a representative who lives just outside their territory is joined to it" {
+  call = start(grid(["aaaabAbbbB", "aaaabbbbbb", "aaaabbbbbb"], 1))
+  expect call.latest.owners == drawn(["aaaaaabbbb", "aaaabbbbbb", "aaaabbbbbb"])
+}
+
 // Each pin takes one more district along the row, so proposal n gives Ann n districts.
 test "a call remembers its first proposal and the 31 before the latest" {
   var call = start(grid(["A" + "b".repeat(50) + "B"], 99))
