@@ -88,6 +88,17 @@ test "a representative who lives just outside their territory is joined to it" {
   expect call.latest.owners == drawn(["aaaaaabbbb", "aaaabbbbbb", "aaaabbbbbb"])
 }
 
+test "on these small maps, territories that one move would mend are accepted" {
+  valid = maps.small_map(each(0..1_000))
+  for at, district in valid.districts {
+    for person in 0..valid.representatives.size {
+      var today = valid.todays_owners()
+      today[at] = person
+      expect Call.start("q", maps.with_owners(valid, today, district.accounts), 0) is not none
+    }
+  }
+}
+
 // Each pin takes one more district along the row, so proposal n gives Ann n districts.
 test "a call remembers its first proposal and the 31 before the latest" {
   var call = start(grid(["A" + "b".repeat(50) + "B"], 99))

@@ -72,6 +72,26 @@ pub fn small_map(seed: Int, allowance: Size? = none) -> Scenario {
   Scenario(districts, representatives, allowance else rng.below(10)) catch e { panic("{e.reason}") }
 }
 
+// The same map, with other owners today and another allowance.
+pub fn with_owners(scenario: Scenario, owners: [Size], allowance: Size) -> Scenario {
+  districts = List.filled_by(owners.size, at => {
+    district = scenario.districts[at]
+    DistrictInput {
+      id: district.id,
+      neighbors: district.neighbors.map(next => scenario.districts[next].id),
+      hours: district.hours,
+      accounts: district.accounts,
+      owner: scenario.representatives[owners[at]].id,
+    }
+  })
+
+  people = scenario.representatives.map(person => {
+    RepresentativeInput { id: person.id, home: scenario.districts[person.home].id }
+  })
+
+  Scenario(districts, people, allowance) catch e { panic("{e.reason}") }
+}
+
 // Every way to give each district an owner, whether or not it obeys the rules.
 pub fn every_assignment(scenario: Scenario) -> List<List<Size>> {
   people = scenario.representatives.size
