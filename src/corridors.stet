@@ -1,4 +1,4 @@
-// Joins each pinned district to its representative's home, by taking the districts in between.
+// Joins districts that are cut off to their owner's home, by taking the districts in between.
 import graph
 import ./plan
 import ./scenario { Scenario }
@@ -18,11 +18,32 @@ type Corridors {
   effort: Int = 0,
 }
 
+type Corridor { person: Size, districts: List<Size> }
+
+// The districts that are cut off from home, and the position of the piece that each is in.
+type Stranded { pieces: List<Piece>, piece_of: List<Size?> }
+
+// A connected part of a territory, given by any one of its districts, and its accounts at stake.
+type Piece { district: Size, accounts: Int = 0 }
+
 // Each home has to be with its representative already. Districts without a pin may end up cut off,
 // and so may a pinned one, if other pins and corridors have walled it in or this takes too long.
 pub fn join_pins(scenario: Scenario, pins: [Size?], take owners: List<Size>) -> List<Size> {
   var corridors = Corridors(scenario, pins, owners)
   corridors.join_pins(pins)
+  corridors.owners
+}
+
+// Like `join_pins`, but also joins each other piece that's cut off, if its corridor moves fewer
+// accounts than giving the piece away would.
+pub fn join_pins_and_pieces(
+  scenario: Scenario,
+  pins: [Size?],
+  take owners: List<Size>,
+) -> List<Size> {
+  var corridors = Corridors(scenario, pins, owners)
+  corridors.join_pins(pins)
+  corridors.join_pieces(pins)
   corridors.owners
 }
 
@@ -48,11 +69,64 @@ fn Corridors.join_pins(edit self, pins: [Size?]) {
     for district, pin in pins {
       if pin is none or steps[district] is not none { continue }
       are_all_joined = false
-      if @effort > max_effort or not @join(district, is_lifeline) { return }
+      corridor = @find_corridor(district, is_lifeline) else return
+      @secure(corridor)
     }
 
     if are_all_joined { return }
   }
+}
+
+fn Corridors.join_pieces(edit self, pins: [Size?]) {
+  // A corridor may cut off another piece.
+  loop {
+    steps = @steps_from_home()
+    is_lifeline = lifelines(@scenario, pins, @owners, steps)
+    stranded = @find_stranded(steps)
+    var has_joined_any = false
+    for piece in stranded.pieces.sorted_by(each => -each.accounts) {
+      corridor = @find_corridor(piece.district, is_lifeline) else continue
+      taken = corridor.districts.filter(district => @owners[district] != corridor.person)
+      if taken.any(district => is_lifeline[district]) { continue }
+      if @accounts_saved(corridor.person, taken, stranded) <= 0 { continue }
+      @secure(corridor)
+      has_joined_any = true
+    }
+
+    if not has_joined_any { return }
+  }
+}
+
+fn Corridors.find_stranded(self, steps: [Size?]) -> Stranded {
+  var pieces = List<Piece>(), piece_of = List<Size?>.filled(steps.size, none)
+  for first, owner in @owners {
+    if steps[first] is not none or piece_of[first] is not none { continue }
+    var piece = Piece { district: first }, pending: List<Size> = [first]
+    while pending.pop() is some(district) {
+      if @owners[district] != owner or piece_of[district] is not none { continue }
+      piece_of[district] = pieces.size
+      piece.accounts += @accounts_at_stake(district)
+      pending.extend(@scenario.districts[district].neighbors)
+    }
+
+    pieces.push(piece)
+  }
+
+  Stranded { pieces, piece_of }
+}
+
+// By taking these districts, a person keeps each of their pieces that they touch. Taking one that's
+// cut off costs nothing, since it would have moved anyway.
+fn Corridors.accounts_saved(self, person: Size, taken: [Size], stranded: Stranded) -> Int {
+  var kept = Set<Size>(), moved = 0
+  for district in taken {
+    if stranded.piece_of[district] is none { moved += @accounts_at_stake(district) }
+    for next in @scenario.districts[district].neighbors {
+      if @owners[next] == person and stranded.piece_of[next] is some(piece) { kept.add(piece) }
+    }
+  }
+
+  kept.keys().sum(piece => stranded.pieces[piece].accounts) - moved
 }
 
 fn Corridors.steps_from_home(edit self) -> List<Size?> {
@@ -60,17 +134,18 @@ fn Corridors.steps_from_home(edit self) -> List<Size?> {
   plan.steps_from_home(@scenario, @owners)
 }
 
-// Takes the cheapest corridor from a pinned district toward home. Returns false if there's none.
-fn Corridors.join(edit self, pinned: Size, is_lifeline: [Bool]) -> Bool {
+// Returns the cheapest corridor from a district toward home, if there's one and effort to spare.
+fn Corridors.find_corridor(edit self, start: Size, is_lifeline: [Bool]) -> Corridor? {
+  if @effort > max_effort { return none }
   scenario = @scenario
-  person = @owners[pinned]
+  person = @owners[start]
 
   // allow(slow-guard): there is only one start to check
-  @search.start([graph.Step { to: pinned, cost: 0 }])
+  @search.start([graph.Step { to: start, cost: 0 }])
   while @search.next() is some((district, _)) {
     if @is_secured[district] {
-      @secure(district, person)
-      return true
+      path = @search.paths.path(district) else panic("the search has reached this district")
+      return Corridor { person, districts: path.nodes.map(node => Size(node)) }
     }
 
     @effort += 1 + scenario.districts[district].neighbors.size
@@ -80,24 +155,25 @@ fn Corridors.join(edit self, pinned: Size, is_lifeline: [Bool]) -> Bool {
     }
   }
 
-  false
+  none
 }
 
 fn Corridors.cost_to_enter(self, district: Size, person: Size, is_lifeline: Bool) -> u32? {
   if @owners[district] == person { return 1 }
   if @is_fixed[district] { return none }
   if is_lifeline { return cost_of_cutting_off_a_pin }
-
-  today = @scenario.districts[district]
-  newly_moved = if @owners[district] == today.owner { today.accounts } else { 0 }
-  u32(cost_per_account * (1 + newly_moved))
+  u32(cost_per_account * (1 + @accounts_at_stake(district)))
 }
 
-// Gives a representative the path that `join` has found.
-fn Corridors.secure(edit self, end: Size, person: Size) {
-  path = @search.paths.path(end) else panic("the search has reached this district")
-  for district in path.nodes {
-    @owners[district] = person
+// How many more accounts would have moved if this district changed hands.
+fn Corridors.accounts_at_stake(self, district: Size) -> Int {
+  today = @scenario.districts[district]
+  if @owners[district] == today.owner { today.accounts } else { 0 }
+}
+
+fn Corridors.secure(edit self, corridor: Corridor) {
+  for district in corridor.districts {
+    @owners[district] = corridor.person
     @is_fixed[district] = true
     @is_secured[district] = true
   }

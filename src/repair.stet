@@ -10,7 +10,14 @@ const max_effort_on_lifelines = 10_000_000
 
 pub fn mend(scenario: Scenario, pins: [Size?], take owners: List<Size>) -> List<Size> {
   for position, person in scenario.representatives { owners[person.home] = position }
-  owners = corridors.join_pins(scenario, pins, owners)
+  mended = tidy_up(scenario, pins, corridors.join_pins(scenario, pins, owners))
+  if plan.count_accounts_moved(scenario, mended) <= scenario.max_accounts_moved { return mended }
+
+  // Giving away all that's cut off moves too many accounts, so let its owners keep some.
+  tidy_up(scenario, pins, corridors.join_pins_and_pieces(scenario, pins, owners))
+}
+
+fn tidy_up(scenario: Scenario, pins: [Size?], take owners: List<Size>) -> List<Size> {
   adopt_stranded(scenario, edit owners)
   undo_excess_moves(scenario, pins, owners)
 }

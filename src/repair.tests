@@ -37,3 +37,11 @@ test "a corridor goes around another pin's only way home" {
   expect mend(scenario, pins, drawn(["bbbb", "bbbb", "abbb", "abbb"]))
     == drawn(["aaab", "abab", "abab", "abbb"])
 }
+
+test "a piece that a pin cuts off gets a corridor, if giving it away is over the allowance" {
+  scenario = grid(["bbBbbbbbbb", "Aaaaaaaaaa", "cccccccccc", "Cccccccccc"], 4)
+  var pins = no_pins(scenario)
+  pins[12] = 1
+  expect mend(scenario, pins, scenario.todays_owners())
+    == drawn(["bbbbbbbbbb", "aabaaaaaaa", "caaacccccc", "cccccccccc"])
+}

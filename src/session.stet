@@ -14,7 +14,7 @@ import ./scenario { Id, InvalidScenario, Scenario }
 import ./valid_input { is_valid_today }
 
 const max_open_calls = 16
-const max_cpu_per_turn = 20s  // about ten times what the hardest pin takes
+const max_cpu_per_turn = 20s  // several times what the hardest pin takes
 
 // The bytes that it takes to send a proposal, for each district. Running out of memory there would
 // end the connection, so a call searches only while there's this much to spare.
