@@ -126,6 +126,17 @@ test "a call ends when its time is up, even with half a request waiting" with sc
   })
 }
 
+test "each call ends at its own time" with scenarios {
+  with_server(() => {
+    _ = send("a", solve("long").replace(`"solve",`, `"solve","seconds":50,`))
+    _ = send("a", solve("short"))
+    wait(30s)
+    expect gist(receive("a")) == ["short time_up"]
+    wait(20s)
+    expect gist(receive("a")) == ["long time_up"]
+  })
+}
+
 test "a pin wakes a settled search, but doesn't extend the call's time" with scenarios {
   with_server(() => {
     expect gist(send("a", solve("q"))).last() == "q settled"

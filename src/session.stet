@@ -250,12 +250,20 @@ pub fn Session.expire(edit self) -> List<Reply> {
     any was in old @calls { identical(open, was) }
   }
 
+  claim any Clock.monotonic returned time {
+    every was in old @calls { @has(was.call.id) == (was.deadline > time) }
+  }
+
   claim every reply in result { reply is :done(_) }
   claim @stands_behind(result) and @keeps_pins(old self, result)
 
   now = Clock.monotonic()
   var replies = List<Reply>()
   while @calls.find_where(open => open.deadline <= now) is some(position) {
+    invariant every was in old @calls {
+      was.deadline <= now or any open in @calls { identical(open, was) }
+    }
+
     replies.push(@end(position, :time_up))
   }
 
@@ -265,6 +273,8 @@ pub fn Session.expire(edit self) -> List<Reply> {
 pub fn Session.is_searching(self) -> Bool { @calls.any(open => not open.call.is_settled()) }
 
 pub fn Session.next_deadline(self) -> MonotonicTime? {
+  claim every open in @calls { result is some(deadline) and deadline <= open.deadline }
+
   @calls.min_by(open => open.deadline)?.deadline
 }
 
