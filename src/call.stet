@@ -133,6 +133,11 @@ pub spec fn Call.has_pin(self, district: Id, representative: Id) -> Bool {
     and @scenario.representatives[person].id == representative
 }
 
+pub spec fn Call.latest_gives(self, district: Id, representative: Id) -> Bool {
+  @scenario.district_positions.get(district) is some(at)
+    and @scenario.representatives[@latest.owners[at]].id == representative
+}
+
 // Returns the best plan to be had at once that honors these pins.
 fn Call.plan_for(self, pins: [Size?]) -> Frozen<Plan>? {
   claim if result is some(found) {

@@ -106,6 +106,14 @@ test "territories that one move would mend are accepted, on all but two of these
   expect misses == [654, 776]
 }
 
+test "a pin that undoes one move keeps the rest of the progress" {
+  var call = start(grid(["AaaaaaaB"], 9))
+  while not call.is_settled() { call.advance() }
+  expect call.latest.owners == drawn(["aaaabbbb"])
+  call.pin(4, 0)
+  expect call.latest.owners == drawn(["aaaaabbb"])
+}
+
 // Each pin takes one more district along the row, so proposal n gives Ann n districts.
 test "a call remembers its first proposal and the 31 before the latest" {
   var call = start(grid(["A" + "b".repeat(50) + "B"], 99))

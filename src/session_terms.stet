@@ -68,12 +68,14 @@ pub spec fn Session.keeps_pins(self, before: Session, replies: [Reply]) -> Bool 
 }
 
 // Whether the replies acknowledge just this pin, and give the number of the proposal that stands.
+// That's a new one just when the latest doesn't honor the pin.
 spec fn acknowledges(call: Call, request: Pin, replies: [Reply]) -> Bool {
   replies is [:pinned(pin), ..]
     and pin.call == request.call
     and pin.district == request.district
     and (request.representative else call.scenario.value.owner_id(request.district))
       == pin.representative
+    and (pin.proposal == call.proposal_count) == call.latest_gives(pin.district, pin.representative)
     and if replies is [_, :proposal(next)] {
       next.call == request.call and next.number == pin.proposal == call.proposal_count + 1
     } else {
