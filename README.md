@@ -55,7 +55,7 @@ A proposal looks like this, on one line:
 | `failed` | The server hit a bug or a limit on this request. Open calls carry on. |
 | `too_long`, `idle`, `shutting_down` | These end the connection. |
 
-A connection may have 16 calls open, for up to 3,600 seconds each, and a line may have 16 MiB. A scenario may have 50,000 districts, 1,000 representatives and 1,000,000 listed neighbors. A district may have up to 1,000,000 accounts and as many hours, to two decimal places. An id has 1 to 64 bytes.
+A connection may have 16 calls open, for up to 3,600 seconds each, and a line may have 16 MiB. A scenario may have 50,000 districts, 1,000 representatives and 1,000,000 listed neighbors. A district may have up to 1,000,000 accounts and as many hours, to two decimal places. An id has 1 to 64 bytes, with no tab, newline or other character below a space. Keep reading as you send: while its replies are blocked, the server takes in at most 64 MiB of requests, and less if it's short of memory.
 
 ## What's proved, and what isn't
 
@@ -72,14 +72,15 @@ What the search finds is also checked to be better than the latest proposal, and
 - *Its proposals.* Each shows exactly its call's current plan, with the true `territories`, `hours`, `moves`, `accounts_moved` and `imbalance_hours`, which is rounded to the nearest hundredth.
 - *Your pins.* `pinned` names the district and the representative that you asked for. From then until that call's `done`, every proposal that's sent for it lists the district once, under that representative. A pin makes a new proposal only if the latest one doesn't honor it.
 - *Your other calls.* A request changes only the call that it names, a round of the search changes only one call, and a refused request changes nothing.
+- *Your time.* When the server looks for calls whose time is up, it ends exactly those whose deadline has passed.
 - *Valid territories are accepted.* If a scenario is within the limits, has no repeated or unknown id and no district that borders itself, and today's territories obey the rules, they come back as proposal 1. As long as every pin is then to today's owner, none is refused. The exceptions are a call name that's in use, a connection with 16 calls open, a server that's short of memory, and `failed`.
 - *Earlier proposals can be pinned.* A call remembers its first proposal and the 31 before the latest. It accepts a pin that one of those, or the latest, honors along with the other pins.
 
-**Where the proofs stop.** They don't say that work finishes or never panics, so they don't rule out `failed`. They rely on Stet's libraries for JSON, tasks and sockets. The rule about pins is proved of what's written to the connection. The others are proved of the replies that a connection's calls make, and passing those on is only tested. That earlier proposals can be pinned is proved of a call, once the pin's ids have been found.
+**Where the proofs stop.** They don't say that work finishes or never panics, so they don't rule out `failed`, or a connection being closed. They rely on Stet's libraries for JSON, tasks and sockets. The rule about pins is proved of what's written to the connection. The others are proved of the replies that a connection's calls make, and passing those on is only tested. That earlier proposals can be pinned is proved of a call, once the pin's ids have been found.
 
 **Only tested:**
-- That every reply is sent, and in order, along with the time limits, the calls' turns and the wording of errors.
-- That a panic ends only its own call or request. The tests plant one in a search and one in a pin, since no request is known to cause one.
+- That every reply is sent, and in order, along with `stop`, setting deadlines and waking for them, the other time limits, the calls' turns and the wording of errors.
+- That a panic or a limit ends only its own call or request. The tests plant a panic in a search and one in a pin, since no request is known to cause one, and run the built server short of memory. Receiving a line and writing a reply aren't contained, so running out of memory there still ends the connection.
 - That a bad scenario is refused, mending today's territories, and finding a plan for any other pin.
 - How good the plans are. The search matches an exhaustive one on 500 small maps, but needn't find the best plan in general.
 
