@@ -11,6 +11,7 @@ test "each field is accepted up to its limit, and no further" {
   for (part, field, lowest, too_low, highest, too_high) in [
     (`"hours":8`, `"hours":`, "0", "-0.01", "1000000", "1000000.01"),
     (`"accounts":3`, `"accounts":`, "0", "-1", "1000000", "1000001"),
+    (`["d"]`, `["d"],"travel":`, "[1]", "[0]", "[10000]", "[10001]"),
     (`"solve"`, `"solve","seconds":`, "1", "0", "3600", "3601"),
     (`"solve"`, `"solve","tolerance_percent":`, "0", "-0.01", "100", "100.01"),
   ] {

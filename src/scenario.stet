@@ -1,6 +1,7 @@
 // What a manager asks about: the districts, who has them today, and how much may change.
 // Districts and representatives have ids on the wire, and go by their positions everywhere else.
 import json { Json }
+import ./travel { Travel }
 import ./valid_input { are_distinct, has_known_neighbors, is_valid_today, leads_home }
 
 const max_districts = 50_000
@@ -19,6 +20,7 @@ pub type Percent = Decimal(2) where 0 <= it <= 100
 pub data DistrictInput is Json {
   id: Id,
   neighbors: List<Id>,
+  travel: List<Travel>? = none,
   hours: VisitHours,
   accounts: Accounts = 1,
   owner: Id,
@@ -29,10 +31,11 @@ pub data RepresentativeInput is Json { id: Id, home: Id }
 pub data District {
   id: Id,
   neighbors: List<Size>,
+  travel: List<Travel>,  // to each of the neighbors
   hours: VisitHours,
   accounts: Accounts,
   owner: Size,  // who has it today
-}
+} where travel.size == neighbors.size
 
 pub data Representative { id: Id, home: Size }
 
@@ -69,6 +72,9 @@ pub spec fn Scenario.is_as_sent(
         and district.accounts == sent.accounts
         and @representatives[district.owner].id == sent.owner
         and are_borders(districts, at, district.neighbors)
+        and every side, there in district.neighbors {
+          travel.takes(districts, at, there, district.travel[side])
+        }
     }
     and every at, sent in representatives {
       person = @representatives[at]
@@ -129,9 +135,11 @@ pub fn Scenario.new(
   })
 
   borders = find_borders(districts, district_positions)
+  times = travel.find_times(districts, district_positions, borders)
   numbered = List.filled_by(districts.size, at => District {
     id: districts[at].id,
     neighbors: borders[at],
+    travel: times[at],
     hours: districts[at].hours,
     accounts: districts[at].accounts,
     owner: owners[at],
@@ -282,4 +290,4 @@ fn positions(kind: Str, ids: [Id]) -> Map<Text, Size> {
   found
 }
 
-fn refuse(reason: Str) -> never { fail InvalidScenario { reason } }
+pub fn refuse(reason: Str) -> never { fail InvalidScenario { reason } }

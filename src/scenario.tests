@@ -43,3 +43,32 @@ test "an empty or oversized scenario is refused" {
   crowded = district("a", List<Id>.filled(1_000_001, "b"))
   expect refusal([crowded], [ann]) == "at most 1000000 neighbors may be listed in all"
 }
+
+fn timed(id: Id, neighbors: List<Id>, travel: List<Travel>) -> DistrictInput {
+  DistrictInput { ..district(id, neighbors), travel }
+}
+
+fn times(districts: [DistrictInput]) -> List<List<Travel>> {
+  Scenario(districts, [person("ann", "a")], 0).districts.map(each => each.travel)
+}
+
+test "a border takes the least time that's given for it, both ways" {
+  a = timed("a", ["c", "b", "c"], [7, 10, 9])
+  expect times([a, timed("b", ["c", "a"], [20, 5]), district("c", ["b"])])
+    == [[5, 7], [5, 20], [7, 20]]
+}
+
+test "if no border has a time, each counts as 1" {
+  expect times([district("a", ["b"]), timed("b", [], [])]) == [[1], [1]]
+}
+
+test "missing travel, or a list of the wrong length, is refused with its district" {
+  ann = person("ann", "a")
+  (a, c) = (timed("a", ["b"], [10]), district("c", []))
+  expect refusal([a, district("b", ["c"]), c], [ann])
+    == "the border between districts b and c has no travel"
+  for b in [timed("b", ["c"], []), timed("b", ["c"], [1, 2])] {
+    expect refusal([each(a, district("a", ["b"])), b, c], [ann])
+      == "district b must give one travel time for each neighbor that it lists"
+  }
+}

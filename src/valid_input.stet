@@ -2,8 +2,10 @@
 // sent, so they share nothing with the code that numbers and checks it.
 import ./plan { can_reach, obeys_rules_today }
 import ./scenario { DistrictInput, Id, RepresentativeInput, Scenario, lists }
+import ./travel { has_times, is_given }
 
-// The scenario is within README.md's limits, and no id is repeated or unknown.
+// The scenario is within README.md's limits, no id is repeated or unknown, and no travel is
+// missing.
 pub spec fn is_well_formed(districts: [DistrictInput], people: [RepresentativeInput]) -> Bool {
   1 <= districts.size <= 50_000
     and 1 <= people.size <= 1_000
@@ -18,6 +20,8 @@ pub spec fn is_well_formed(districts: [DistrictInput], people: [RepresentativeIn
       any person in people { person.id == district.owner }
     }
     and has_known_neighbors(districts)
+    and has_matching_travel(districts)
+    and has_all_times_or_none(districts)
 }
 
 pub spec fn are_distinct(ids: [Id]) -> Bool {
@@ -30,6 +34,22 @@ pub spec fn has_known_neighbors(districts: [DistrictInput]) -> Bool {
   every district in districts {
     every id in district.neighbors {
       id != district.id and any other in districts { other.id == id }
+    }
+  }
+}
+
+pub spec fn has_matching_travel(districts: [DistrictInput]) -> Bool {
+  every district in districts {
+    if district.travel is some(times) { times.size == district.neighbors.size }
+  }
+}
+
+pub spec fn has_all_times_or_none(districts: [DistrictInput]) -> Bool {
+  not has_times(districts) or every here in 0..districts.size {
+    every there in 0..districts.size {
+      if lists(districts, here, there) {
+        any time: Int { is_given(districts, here, there, time) }
+      }
     }
   }
 }
