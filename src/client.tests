@@ -25,6 +25,28 @@ pub fn solve(call: Str) -> Text {
   ].join("")
 }
 
+// Five districts in a row, of which Ann has all but the last.
+pub const line_map: Text = [
+  `{"type":"solve","call":"q","max_accounts_moved":5,`,
+  `"representatives":[{"id":"ann","home":"a"},{"id":"bo","home":"e"}],"districts":[`,
+  `{"id":"a","neighbors":["b"],"travel":[10],"hours":40,"owner":"ann"},`,
+  `{"id":"b","neighbors":["c"],"travel":[20],"hours":10,"owner":"ann"},`,
+  `{"id":"c","neighbors":["d"],"travel":[30],"hours":10,"owner":"ann"},`,
+  `{"id":"d","neighbors":["e"],"travel":[40],"hours":10,"owner":"ann"},`,
+  `{"id":"e","neighbors":[],"hours":10,"owner":"bo"}]}`,
+].join("")
+
+// Ann has a ring of four districts, whose short way around to c passes Bo's border at b.
+pub const loop_map: Text = [
+  `{"type":"solve","call":"q","max_accounts_moved":5,`,
+  `"representatives":[{"id":"ann","home":"a"},{"id":"bo","home":"e"}],"districts":[`,
+  `{"id":"a","neighbors":["b","d"],"travel":[10,30],"hours":5,"owner":"ann"},`,
+  `{"id":"b","neighbors":["c","e"],"travel":[10,10],"hours":10,"owner":"ann"},`,
+  `{"id":"c","neighbors":[],"hours":5,"owner":"ann"},`,
+  `{"id":"d","neighbors":["c"],"travel":[30],"hours":10,"owner":"ann"},`,
+  `{"id":"e","neighbors":[],"hours":10,"owner":"bo"}]}`,
+].join("")
+
 pub fn pin(call: Id, district: Id, representative: Id? = none) -> Text {
   json.encode(Request.pin(Pin { call, district, representative }))
 }
@@ -45,5 +67,17 @@ pub fn gist(lines: [Text]) -> List<Text> {
     :settled(reply) => "{reply.call} settled"
     :done(reply) => "{reply.call} {reply.reason.name}"
     :error(reply) => "{reply.call else "-"} {reply.code.name}"
+  })
+}
+
+// Shortens each proposal to its territories, with their longest trips, and its imbalance.
+pub fn plans(lines: [Text]) -> List<Text> {
+  lines.filter_map(line => {
+    some(:proposal(reply)) = json.try_decode<Reply>(line) else return none
+    territories = reply.territories.map(each => {
+      "{each.districts.join("")} {each.longest_trip} to {each.farthest}"
+    })
+
+    "{territories.join(", ")}, at {reply.imbalance_hours}"
   })
 }

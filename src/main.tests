@@ -1,7 +1,7 @@
 // These tests run the real main on a simulated network and clock.
 import tasks
 import server/scenarios { checkpoint, send_sigterm, wait, write_bytes }
-import ./client { exchange, gist, pin, receive, send, solve, stop }
+import ./client { exchange, gist, line_map, loop_map, pin, plans, receive, send, solve, stop }
 import ./scenario { Id }
 
 fn with_server(scene: fn()) {
@@ -13,12 +13,14 @@ test "a call begins with today's territories, improves them, and can be stopped"
     expect send("a", solve("q")) == [
       `{"type":"started","call":"q"}`,
       `{"type":"proposal","call":"q","number":1,"imbalance_hours":8.50,"accounts_moved":0,"moves":[],`
-        + `"territories":[{"representative":"ann","hours":28.50,"districts":["a","b","c"]},`
-        + `{"representative":"bo","hours":11.50,"districts":["d"]}]}`,
+        + `"territories":[{"representative":"ann","hours":28.50,"longest_trip":2,"farthest":"c",`
+        + `"districts":["a","b","c"]},`
+        + `{"representative":"bo","hours":11.50,"longest_trip":0,"farthest":"d","districts":["d"]}]}`,
       `{"type":"proposal","call":"q","number":2,"imbalance_hours":0.50,"accounts_moved":3,`
         + `"moves":[{"district":"c","from":"ann","to":"bo","accounts":3}],`
-        + `"territories":[{"representative":"ann","hours":20.50,"districts":["a","b"]},`
-        + `{"representative":"bo","hours":19.50,"districts":["c","d"]}]}`,
+        + `"territories":[{"representative":"ann","hours":20.50,"longest_trip":1,"farthest":"b",`
+        + `"districts":["a","b"]},`
+        + `{"representative":"bo","hours":19.50,"longest_trip":1,"farthest":"c","districts":["c","d"]}]}`,
       `{"type":"settled","call":"q"}`,
     ]
     expect send("a", stop("q")) == [`{"type":"done","call":"q","reason":"stopped","proposals":2}`]
@@ -105,6 +107,31 @@ test "today's territories are mended first, if the allowance covers that" with s
     expect gist(send("a", homeless.replace(`moved":5`, `moved":0`))) == ["q no_plan"]
     expect gist(send("a", homeless.replace(`moved":5`, `moved":3`)))
       == ["q started", "q #1 abc|d", "q settled"]
+  })
+}
+
+test "each territory shows its longest trip and its farthest district" with scenarios {
+  with_server(() => {
+    shown = plans(send("a", line_map))
+    expect shown.first() == "abcd 60 to d, e 0 to e, at 30.00"
+    expect shown.last() == "a 0 to a, bcde 90 to b, at 0.00"
+
+    var untimed = line_map
+    for time in [10, 20, 30, 40] { untimed = untimed.replace("\"travel\":[{time}],", "") }
+    expect plans(send("b", untimed)).last() == "a 0 to a, bcde 3 to b, at 0.00"
+
+    both_ways = line_map.replace(`["c"],"travel":[20]`, `["c","a"],"travel":[20,5]`)
+    expect plans(send("c", both_ways))[0].starts_with("abcd 55 to d,")
+    tied = loop_map.replace("[10,30]", "[10,20]")
+    expect plans(send("d", tied))[0].starts_with("abcd 20 to c,")
+  })
+}
+
+test "travel that's missing, left over or out of range is refused" with scenarios {
+  with_server(() => {
+    expect gist(send("a", line_map.replace("[30]", "[30,30]"))) == ["q bad_scenario"]
+    expect gist(send("a", line_map.replace(`"travel":[30],`, ""))) == ["q bad_scenario"]
+    expect gist(send("a", line_map.replace("[30]", "[0]"))) == ["q bad_request"]
   })
 }
 

@@ -4,9 +4,10 @@ import random
 import ./proposal { Move, Proposal }
 import ./protocol { Pinned, Reply, Solve }
 import ./scenario { DistrictInput, Hours, Id, Percent, RepresentativeInput }
+import ./travel { Travel }
 
 // A connected map of up to 12 districts, listed in no particular order. In one map of three, some
-// of today's owners are scrambled, which usually breaks the rules.
+// of today's owners are scrambled, which usually breaks the rules. Most maps give their travel.
 pub fn random_request(call: Id, seed: Int) -> Solve {
   var rng = random.new(seed), districts = List<DistrictInput>()
   count = 2 + rng.below(3)
@@ -43,6 +44,12 @@ pub fn random_request(call: Id, seed: Int) -> Solve {
   rng.shuffle(edit districts)
   rng.shuffle(edit representatives)
   tolerance_percent: Percent = if rng.chance(0.5) { 1 } else { 30 }
+  if rng.chance(0.7) {
+    for edit district in districts {
+      district.travel = district.neighbors.map(_ => Travel(1 + rng.below(5)))
+    }
+  }
+
   Solve {
     call,
     districts,
@@ -92,6 +99,7 @@ fn Manager.read_proposal(edit self, proposal: Proposal) {
 
   check_territories(@request, proposal)
   check_numbers(@request, proposal)
+  check_trips(@request, proposal)
   if @latest is some(last) and not @is_forced {
     expect rank(@request, proposal) < rank(@request, last)
   }
@@ -123,6 +131,29 @@ fn check_territories(request: Solve, proposal: Proposal) {
     }
 
     expect joined == members
+  }
+}
+
+fn check_trips(request: Solve, proposal: Proposal) {
+  for at, territory in proposal.territories {
+    members = request.districts.filter(district => territory.districts.has(district.id))
+    var trips = Map.of(members, district => (district.id, 1 << 40))
+    trips[request.representatives[at].home] = 0
+    for _ in members {
+      for district in members {
+        for side, neighbor in district.neighbors {
+          time = if district.travel is some(times) { Int(times[side]) } else { 1 }
+          here = trips.get(district.id) else panic("it's a member")
+          there = trips.get(neighbor) else continue
+          trips[district.id] = min(here, there + time)
+          trips[neighbor] = min(there, here + time)
+        }
+      }
+    }
+
+    expect trips.values().max() == territory.longest_trip
+    expect members.first_where(each => trips.get(each.id) == territory.longest_trip)?.id
+      == territory.farthest
   }
 }
 

@@ -1,10 +1,12 @@
 // The rules that a proposal has to obey, and the check that decides whether it does. Other code may
 // suggest any owners that it likes, but only `check` turns them into a Plan.
 import ./scenario { Hours, Scenario }
+import ./trips { Farthest, are_farthest }
 
 pub type Plan {
-  pub readonly owners: List<Size>,    // each district's representative
-  pub readonly workloads: List<Int>,  // each representative's hours, in hundredths
+  pub readonly owners: List<Size>,        // each district's representative
+  pub readonly workloads: List<Int>,      // each representative's hours, in hundredths
+  pub readonly farthest: List<Farthest>,  // in each territory
   pub readonly accounts_moved: Int,
   pub readonly districts_moved: Int,
 }
@@ -15,6 +17,7 @@ pub spec fn Plan.is_valid(self, scenario: Scenario) -> Bool {
     and @accounts_moved == moved_accounts(scenario, @owners, @owners.size)
     and @districts_moved == moved_districts(scenario, @owners, @owners.size)
     and are_workloads(scenario, @owners, @workloads)
+    and are_farthest(scenario, @owners, @farthest)
 }
 
 pub spec fn obeys_rules(scenario: Scenario, owners: [Size]) -> Bool {
@@ -122,7 +125,8 @@ pub fn check(scenario: Scenario, pins: [Size?], take owners: List<Size>) -> Plan
 
   workloads = add_up_workloads(scenario, owners)
   districts_moved = count_districts_moved(scenario, owners)
-  Plan { owners, workloads, accounts_moved, districts_moved }
+  farthest = trips.find_farthest(scenario, owners)
+  Plan { owners, workloads, farthest, accounts_moved, districts_moved }
 }
 
 pub fn keeps_pins(pins: [Size?], owners: [Size]) -> Bool {

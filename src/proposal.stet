@@ -13,7 +13,14 @@ pub data Proposal is Json {
 }
 
 pub data Move { district: Id, from: Id, to: Id, accounts: Int }
-pub data Territory { representative: Id, hours: Hours, districts: List<Id> }
+
+pub data Territory {
+  representative: Id,
+  hours: Hours,
+  longest_trip: Int,
+  farthest: Id,
+  districts: List<Id>,
+}
 
 pub spec fn Proposal.shows(self, scenario: Scenario, plan: Plan) -> Bool {
   @accounts_moved == plan.accounts_moved
@@ -48,6 +55,9 @@ pub spec fn are_territories(
   territories.size == scenario.representatives.size and every person, territory in territories {
     territory.representative == scenario.representatives[person].id
       and plan.workloads.get(person) == territory.hours.units
+      and plan.farthest.get(person) is some(farthest)
+      and territory.longest_trip == farthest.trip
+      and territory.farthest == scenario.districts.get(farthest.district)?.id
       and territory.districts == ids_owned_by(scenario, plan.owners, person, count)
   }
 }
@@ -116,6 +126,8 @@ pub fn describe(call: Id, number: Int, scenario: Scenario, plan: Plan) -> Propos
   var territories = List.filled_by(people.size, at => Territory {
     representative: people[at].id,
     hours: Hours.units(plan.workloads[at]),
+    longest_trip: plan.farthest[at].trip,
+    farthest: scenario.districts[plan.farthest[at].district].id,
     districts: [],
   })
 

@@ -11,8 +11,20 @@ test "a proposal names each move and each territory" {
     accounts_moved: 4,
     moves: [Move { district: "2", from: "a", to: "b", accounts: 4 }],
     territories: [
-      Territory { representative: "a", hours: 3.75, districts: ["0", "1"] },
-      Territory { representative: "b", hours: 8.75, districts: ["2", "3"] },
+      Territory {
+        representative: "a",
+        hours: 3.75,
+        longest_trip: 1,
+        farthest: "1",
+        districts: ["0", "1"],
+      },
+      Territory {
+        representative: "b",
+        hours: 8.75,
+        longest_trip: 1,
+        farthest: "2",
+        districts: ["2", "3"],
+      },
     ],
   }
 }

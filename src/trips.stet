@@ -1,0 +1,89 @@
+// How far each district is from its representative's home, staying inside that territory.
+import ./scenario { Scenario }
+
+// A territory's farthest district, and the trip to it.
+pub data Farthest { district: Size, trip: Int }
+
+// Whether a district's owner can get there from home in at most this much travel, and never leave
+// their own territory.
+pub spec fn is_within(scenario: Scenario, owners: [Size], district: Int, time: Int) -> Bool {
+  decreases time
+
+  owner = owners.get(district) else return false
+  if time < 0 { return false }
+  if scenario.representatives.get(owner)?.home == district { return true }
+  any previous, from in scenario.districts {
+    owners.get(previous) == owner and any side, next in from.neighbors {
+      next == district and is_within(scenario, owners, previous, time - from.travel[side])
+    }
+  }
+}
+
+pub spec fn is_trip(scenario: Scenario, owners: [Size], district: Int, trip: Int) -> Bool {
+  is_within(scenario, owners, district, trip) and every time: Int {
+    if is_within(scenario, owners, district, time) { trip <= time }
+  }
+}
+
+// No district of this person's has a longer trip, and those that are listed earlier have shorter.
+pub spec fn is_farthest(
+  scenario: Scenario,
+  owners: [Size],
+  person: Int,
+  farthest: Farthest,
+) -> Bool {
+  owners.get(farthest.district) == person
+    and is_trip(scenario, owners, farthest.district, farthest.trip)
+    and every other, owner in owners {
+      owner != person or any time: Int {
+        is_within(scenario, owners, other, time)
+          and if other < farthest.district { time < farthest.trip } else { time <= farthest.trip }
+      }
+    }
+}
+
+pub spec fn are_farthest(scenario: Scenario, owners: [Size], farthest: [Farthest]) -> Bool {
+  farthest.size == scenario.representatives.size
+    and every person, each in farthest { is_farthest(scenario, owners, person, each) }
+}
+
+// A district that a search has reached, and how long that took.
+pub data Visit { district: Size, trip: Int }
+
+pub fn is_sooner(first: Visit, second: Visit) -> Bool { first.trip < second.trip }
+
+// Returns each district's trip, by Dijkstra's algorithm. It's none for a district that's cut off.
+pub fn measure(scenario: Scenario, owners: [Size]) -> List<Int?> {
+  var trips = List<Int?>.filled(owners.size, none), queue = Heap<Visit>()
+  for position, person in scenario.representatives {
+    if owners[person.home] != position { continue }
+    trips[person.home] = 0
+    queue.push(Visit { district: person.home, trip: 0 }, is_sooner)
+  }
+
+  while queue.pop(is_sooner) is some(visit) {
+    if trips[visit.district] != visit.trip { continue }
+    from = scenario.districts[visit.district]
+    for side, next in from.neighbors {
+      if owners[next] != owners[visit.district] { continue }
+      trip = visit.trip + from.travel[side]
+      if trips[next] is some(known) and known <= trip { continue }
+      trips[next] = trip
+      queue.push(Visit { district: next, trip }, is_sooner)
+    }
+  }
+
+  trips
+}
+
+// The territories have to be connected.
+pub fn find_farthest(scenario: Scenario, owners: [Size]) -> List<Farthest> {
+  var farthest = scenario.representatives.map(person => Farthest { district: person.home, trip: 0 })
+  for district, found in measure(scenario, owners) {
+    trip = found else panic("each district has a way home")
+    owner = owners[district]
+    if trip > farthest[owner].trip { farthest[owner] = Farthest { district, trip } }
+  }
+
+  farthest
+}
