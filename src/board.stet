@@ -1,9 +1,12 @@
 // A working copy of the territories, on which border districts are traded. A trade keeps every
-// territory connected and every pin in place. Staying within the allowance is up to the caller.
+// territory connected, every pin in place and every trip within its limit. Staying within the
+// allowance is up to the caller.
 import random { Rng }
 import ./cutoff
 import ./plan { Score }
+import ./reach
 import ./scenario { Scenario }
+import ./trips { TripLimit }
 
 pub type Board {
   scenario: read Scenario,
@@ -17,6 +20,7 @@ pub type Board {
   border: List<Size> = [],  // every district on a border, and some that no longer are
   is_listed: List<Bool>,    // whether each district is in `border`
   finder: cutoff.Finder,
+  tracker: reach.Tracker?,  // takes the finder's place if anyone has a limit
   neighbors_read: Int = 0,
 }
 
@@ -26,9 +30,15 @@ pub data Trade { from: Size, to: Size, districts: List<Size>, effect: Effect }
 // The counts are changes, so a district that returns to today's owner lowers them.
 pub data Effect { hours: Int = 0, accounts_moved: Int = 0, districts_moved: Int = 0 }
 
-// The territories have to be connected already.
-pub fn Board.new(scenario: Scenario, pins: [Size?], take owners: List<Size>) -> Board {
+// The territories have to be connected already, and within the limits.
+pub fn Board.new(
+  scenario: Scenario,
+  pins: [Size?],
+  limits: [TripLimit?],
+  take owners: List<Size>,
+) -> Board {
   workloads = plan.add_up_workloads(scenario, owners)
+  has_limits = limits.any(limit => limit is not none)
   var board = Board {
     scenario,
     pins,
@@ -38,6 +48,7 @@ pub fn Board.new(scenario: Scenario, pins: [Size?], take owners: List<Size>) -> 
     sum_of_squares: plan.sum_of_squares(workloads),
     is_listed: List.filled(owners.size, false),
     finder: cutoff.Finder(scenario),
+    tracker: if has_limits { reach.Tracker(scenario, limits, owners) } else { none },
     workloads,
     owners,
   }
@@ -55,7 +66,9 @@ pub fn Board.score(self) -> Score {
 }
 
 // A measure of the work done so far, which is the same on every machine.
-pub fn Board.effort(self) -> Int { @neighbors_read + @finder.borders_crossed }
+pub fn Board.effort(self) -> Int {
+  @neighbors_read + (@tracker?.borders_crossed else @finder.borders_crossed)
+}
 
 pub fn Board.border_size(self) -> Size { @border.size }
 
@@ -78,7 +91,8 @@ pub fn Board.pick(edit self, edit rng: Rng) -> (Size, Size)? {
 }
 
 // Works out the trade that gives a district to someone next to it. Districts that would be cut off
-// from home go with it. It's none if a home or a pinned district would have to move.
+// from home, or too far from it, go with it. It's none if a home or a pinned district would have to
+// move, or if the new owner's limit would be broken.
 pub fn Board.offer(edit self, district: Size, to: Size) -> Trade? {
   from = @owners[district]
   if from == to or @pins[district] is not none { return none }
@@ -87,9 +101,13 @@ pub fn Board.offer(edit self, district: Size, to: Size) -> Trade? {
   @neighbors_read += neighbors.size
   if not neighbors.any(next => @owners[next] == to) { return none }
 
-  var districts = @finder.cut_off_by(@scenario, @owners, district)
+  districts = if edit @tracker is some(tracker) {
+    try tracker.give(district, to)
+  } else {
+    @finder.cut_off_by(@scenario, @owners, district) + [district]
+  }
+
   if districts.any(each => @pins[each] is not none) { return none }
-  districts.push(district)
   Trade { from, to, effect: @effect_of(districts, to), districts }
 }
 
@@ -118,6 +136,7 @@ pub fn Board.apply(edit self, trade: Trade) {
   @workloads[trade.to] += trade.effect.hours
   @accounts_moved += trade.effect.accounts_moved
   @districts_moved += trade.effect.districts_moved
+  if edit @tracker is some(tracker) { tracker.keep() }
   scenario = @scenario
   for district in trade.districts {
     @owners[district] = trade.to

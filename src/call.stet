@@ -1,16 +1,18 @@
 // One scenario in progress. Every proposal comes from `latest`, which always obeys the rules.
-import ./plan { Plan, honors, obeys_rules_today }
+import ./plan { Plan, honors, obeys_rules, obeys_rules_today }
 import ./proposal { Proposal }
 import ./repair
 import ./scenario { Id, Scenario }
 import ./search { Search }
+import ./trips { TripLimit, keeps_limits }
 
 const max_earlier_plans = 32
 
 pub type Call {
   pub readonly id: Id,
   pub readonly scenario: Frozen<Scenario>,
-  pub readonly pins: List<Size?>,  // who each district is pinned to
+  pub readonly pins: List<Size?>,         // who each district is pinned to
+  pub readonly limits: List<TripLimit?>,  // each representative's
   pub readonly latest: Frozen<Plan>,
   pub readonly earlier: List<Frozen<Plan>> = [],  // the first proposal, and the most recent
   pub readonly proposal_count: Int = 1,
@@ -18,6 +20,7 @@ pub type Call {
   search: Search,
 }
   claim @latest.value.is_valid(@scenario.value) and honors(@pins, @latest.owners)
+  claim keeps_limits(@scenario.value, @limits, @latest.owners)
   claim every past in @earlier { past.value.is_valid(@scenario.value) }
   claim every method { @id == old @id and identical(@scenario, old @scenario) }
   // A pin is never dropped or changed.
@@ -36,39 +39,43 @@ pub type Call {
   claim every at, past in @earlier {
     past == @replaced[if at == 0 { 0 } else { @replaced.size - @earlier.size + at }]
   }
-  // If today's territories obey the rules, they're proposal 1.
-  claim if obeys_rules_today(@scenario.value) {
+  // If today's territories obey the rules and the starting limits, they're proposal 1.
+  claim if obeys_rules_today(@scenario.value, @scenario.value.starting_limits()) {
     (@replaced.first() else @latest).value.is_todays(@scenario.value)
   }
 
 pub type PinError = pinned_to_another | home_of_another | no_plan
 
 // Returns none if there's no plan to start from.
-pub fn Call.start(id: Id, take scenario: Scenario, seed: Int) -> Call? {
-  claim if obeys_rules_today(scenario) { result is not none }
+pub fn Call.start(id: Id, take scenario: Frozen<Scenario>, seed: Int) -> Call? {
+  claim if obeys_rules_today(scenario.value, scenario.value.starting_limits()) {
+    result is not none
+  }
+
   claim if result is some(call) {
     call.id == id
-      and identical(call.scenario.value, scenario)
+      and identical(call.scenario, scenario)
       and call.proposal_count == 1
+      and call.limits == scenario.value.starting_limits()
       and every pin in call.pins { pin is none }
   }
 
   pins = List<Size?>.filled(scenario.districts.size, none)
-  today = scenario.todays_owners()
-  first = try (plan.check(scenario, pins, today) else mended_plan(scenario, pins, today))
-  Call { id, scenario: Frozen.of(scenario), pins, latest: Frozen.of(first), search: Search(seed) }
+  limits = scenario.value.starting_limits()
+  first = try mended_plan(scenario.value, pins, limits, scenario.value.todays_owners())
+  Call { id, scenario, pins, limits, latest: Frozen.of(first), search: Search(seed) }
 }
 
 pub fn Call.is_settled(self) -> Bool { @search.is_settled() }
 
 // Searches for a round, and makes a new proposal if that finds a better plan.
 pub fn Call.advance(edit self) {
-  claim @pins == old @pins
+  claim @pins == old @pins and @limits == old @limits
   claim @proposal_count == old @proposal_count
     or @latest.value.is_better_than((old @latest).value, @scenario.value)
 
-  owners = @search.advance(@scenario.value, @pins, @latest.value) else return
-  better = plan.check(@scenario.value, @pins, owners) else panic("trades keep the rules")
+  owners = @search.advance(@scenario.value, @pins, @limits, @latest.value) else return
+  better = plan.check(@scenario.value, @pins, @limits, owners) else panic("trades keep the rules")
   if not better.is_better_than(@latest.value, @scenario.value) { panic("the search keeps score") }
   @propose(Frozen.of(better))
 }
@@ -78,6 +85,7 @@ pub fn Call.advance(edit self) {
 pub fn Call.pin(edit self, district: Size, person: Size) {
   require district < @pins.size
   claim if succeeds { @pins == (old @pins).with_item_at(district, person) }
+  claim @limits == old @limits
   claim if fails { identical(self, old self) }
 
   // It makes a new proposal only if the pin forces one.
@@ -90,12 +98,12 @@ pub fn Call.pin(edit self, district: Size, person: Size) {
   claim every at, past in old @replaced {
     is_remembered = at == 0 or at >= (old @replaced).size - 31
     if is_remembered and honors(old @pins, past.owners) and past.owners[district] == person {
-      succeeds
+      if keeps_limits(@scenario.value, @limits, past.owners) { succeeds }
     }
   }
 
-  // If today's territories obey the rules, any of them can be kept as they are.
-  claim if obeys_rules_today(@scenario.value) and (old self).has_only_todays_pins() {
+  // If today's territories obey the rules and the limits, any of them can be kept as they are.
+  claim if obeys_rules_today(@scenario.value, @limits) and (old self).has_only_todays_pins() {
     if person == @scenario.districts[district].owner { succeeds }
   }
 
@@ -117,7 +125,7 @@ pub fn Call.pin(edit self, district: Size, person: Size) {
 
   var pins = @pins
   pins[district] = person
-  replacement = @plan_for(pins) else fail PinError.no_plan
+  replacement = @plan_for(pins, @limits) else fail PinError.no_plan
   @propose(replacement)
   @pins = pins
   @search.start_over()
@@ -138,19 +146,28 @@ pub spec fn Call.latest_gives(self, district: Id, representative: Id) -> Bool {
     and @scenario.representatives[@latest.owners[at]].id == representative
 }
 
-// Returns the best plan to be had at once that honors these pins.
-fn Call.plan_for(self, pins: [Size?]) -> Frozen<Plan>? {
+// Returns the best plan to be had at once that keeps these pins and limits.
+fn Call.plan_for(self, pins: [Size?], limits: [TripLimit?]) -> Frozen<Plan>? {
   claim if result is some(found) {
-    found.value.is_valid(@scenario.value) and honors(pins, found.owners)
+    found.value.is_valid(@scenario.value)
+      and honors(pins, found.owners)
+      and keeps_limits(@scenario.value, limits, found.owners)
   }
 
   claim if result is none {
-    every past in @earlier { not honors(pins, past.owners) }
+    every past in @earlier {
+      not (honors(pins, past.owners) and keeps_limits(@scenario.value, limits, past.owners))
+    }
   }
 
-  var candidates = @earlier.filter(past => plan.keeps_pins(pins, past.owners))
+  claim if obeys_rules_today(@scenario.value, limits) {
+    result is not none or not honors(pins, @scenario.value.todays_owners())
+  }
+
+  var candidates =
+    @earlier.filter(past => plan.keeps_pins(pins, past.owners) and past.value.is_within(limits))
   for owners in [copy @latest.owners, @scenario.value.todays_owners()] {
-    if mended_plan(@scenario.value, pins, owners) is some(mended) {
+    if mended_plan(@scenario.value, pins, limits, owners) is some(mended) {
       candidates.push(Frozen.of(mended))
     }
   }
@@ -158,14 +175,30 @@ fn Call.plan_for(self, pins: [Size?]) -> Frozen<Plan>? {
   candidates.min_by(candidate => candidate.value.score(@scenario.value))
 }
 
-fn mended_plan(scenario: Scenario, pins: [Size?], take owners: List<Size>) -> Plan? {
-  claim if result is some(found) { found.is_valid(scenario) and honors(pins, found.owners) }
+// Owners that need no mending come back as they are.
+fn mended_plan(
+  scenario: Scenario,
+  pins: [Size?],
+  limits: [TripLimit?],
+  take owners: List<Size>,
+) -> Plan? {
+  claim if result is some(found) {
+    found.is_valid(scenario)
+      and honors(pins, found.owners)
+      and keeps_limits(scenario, limits, found.owners)
+  }
 
-  plan.check(scenario, pins, repair.mend(scenario, pins, owners))
+  claim if obeys_rules(scenario, owners) and honors(pins, owners) {
+    if keeps_limits(scenario, limits, owners) { result is some(found) and found.owners == owners }
+  }
+
+  plan.check(scenario, pins, limits, owners)
+    else plan.check(scenario, pins, limits, repair.mend(scenario, pins, owners))
 }
 
 fn Call.propose(edit self, take next: Frozen<Plan>) {
   proved require next.value.is_valid(@scenario.value) and honors(@pins, next.owners)
+  proved require keeps_limits(@scenario.value, @limits, next.owners)
 
   if @earlier.size == max_earlier_plans { @earlier.remove(1) }
   @replaced = proof_only(@replaced + [@latest])

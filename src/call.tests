@@ -3,7 +3,9 @@ import ./maps { drawn, grid }
 
 type Step = search | pin(district: u8, person: u8)
 
-fn start(scenario: Scenario) -> Call { Call.start("q", scenario, 0) else panic("there's a plan") }
+fn start(scenario: Scenario) -> Call {
+  Call.start("q", Frozen.of(scenario), 0) else panic("there's a plan")
+}
 
 test "every proposal obeys the rules and the pins so far" (seed: u16, steps: List<Step>) {
   scenario = maps.small_map(seed)
@@ -98,7 +100,7 @@ test "territories that one move would mend are accepted, on all but two of these
         var today = valid.todays_owners()
         today[at] = person
         changed = maps.with_owners(valid, today, district.accounts)
-        if Call.start("q", changed, 0) is none { misses.push(seed) }
+        if Call.start("q", Frozen.of(changed), 0) is none { misses.push(seed) }
       }
     }
   }

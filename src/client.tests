@@ -47,6 +47,10 @@ pub const loop_map: Text = [
   `{"id":"e","neighbors":[],"hours":10,"owner":"bo"}]}`,
 ].join("")
 
+pub fn with_max_trip(map: Str, max_trip: Int, allowance: Int = 5) -> Text {
+  map.replace(`moved":5`, "moved\":{allowance},\"max_trip\":{max_trip}")
+}
+
 pub fn pin(call: Id, district: Id, representative: Id? = none) -> Text {
   json.encode(Request.pin(Pin { call, district, representative }))
 }

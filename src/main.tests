@@ -1,7 +1,9 @@
 // These tests run the real main on a simulated network and clock.
 import tasks
 import server/scenarios { checkpoint, send_sigterm, wait, write_bytes }
-import ./client { exchange, gist, line_map, loop_map, pin, plans, receive, send, solve, stop }
+import ./client {
+  exchange, gist, line_map, loop_map, pin, plans, receive, send, solve, stop, with_max_trip,
+}
 import ./scenario { Id }
 
 fn with_server(scene: fn()) {
@@ -132,6 +134,41 @@ test "travel that's missing, left over or out of range is refused" with scenario
     expect gist(send("a", line_map.replace("[30]", "[30,30]"))) == ["q bad_scenario"]
     expect gist(send("a", line_map.replace(`"travel":[30],`, ""))) == ["q bad_scenario"]
     expect gist(send("a", line_map.replace("[30]", "[0]"))) == ["q bad_request"]
+  })
+}
+
+test "a trip may equal its limit, and a person's own limit replaces the scenario's" with scenarios {
+  with_server(() => {
+    expect plans(send("a", with_max_trip(line_map, 70))).last()
+      == "ab 10 to b, cde 70 to c, at 10.00"
+    expect plans(send("b", with_max_trip(line_map, 69))).last()
+      == "abc 30 to c, de 40 to d, at 20.00"
+
+    higher = with_max_trip(line_map, 69).replace(`"home":"e"`, `"home":"e","max_trip":90`)
+    expect plans(send("c", higher)).last() == "a 0 to a, bcde 90 to b, at 0.00"
+    lower = with_max_trip(line_map, 90).replace(`"home":"e"`, `"home":"e","max_trip":0`)
+    expect plans(send("d", lower)) == ["abcd 60 to d, e 0 to e, at 30.00"]
+  })
+}
+
+test "giving away a shortcut counts against the limit of the person who loses it" with scenarios {
+  with_server(() => {
+    expect plans(send("a", with_max_trip(loop_map, 60))).last()
+      == "acd 60 to c, be 10 to b, at 0.00"
+    expect plans(send("b", with_max_trip(loop_map, 59))).last()
+      == "ad 30 to d, bce 20 to c, at 5.00"
+    expect plans(send("c", with_max_trip(loop_map, 59, allowance: 1)))
+      == ["abcd 30 to d, e 0 to e, at 10.00"]
+  })
+}
+
+test "a refusal names a district that's too far today, its trip and its limit" with scenarios {
+  with_server(() => {
+    for (max_trip, allowance) in [(40, 0), (39, 5)] {
+      lines = send("a", with_max_trip(line_map, max_trip, allowance))
+      expect gist(lines) == ["q no_plan"]
+      expect lines[0].contains("the trip to district d is 60, over the limit of {max_trip},")
+    }
   })
 }
 

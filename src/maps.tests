@@ -1,6 +1,8 @@
 // Scenarios for the tests, and a slow statement of the rules that shares nothing with plan.stet.
 import random
 import ./scenario { DistrictInput, Hours, RepresentativeInput, Scenario }
+import ./travel { Travel }
+import ./trips { TripLimit }
 
 // A grid in which each letter is a district's owner (a is 0, b is 1 and so on), and a capital is a
 // home. A district's id is its position, row by row. Each has one hour and one account.
@@ -68,8 +70,13 @@ pub fn small_map(seed: Int, allowance: Size? = none) -> Scenario {
     districts.push(district)
   }
 
+  allowed = allowance else rng.below(10)
+  for edit district in districts {
+    district.travel = district.neighbors.map(_ => Travel(1 + rng.below(4)))
+  }
+
   representatives = List.filled_by(people, at => RepresentativeInput { id: "r{at}", home: "{at}" })
-  Scenario(districts, representatives, allowance else rng.below(10)) catch e { panic("{e.reason}") }
+  Scenario(districts, representatives, allowed) catch e { panic("{e.reason}") }
 }
 
 // The same map, with other owners today and another allowance.
@@ -79,6 +86,7 @@ pub fn with_owners(scenario: Scenario, owners: [Size], allowance: Size) -> Scena
     DistrictInput {
       id: district.id,
       neighbors: district.neighbors.map(next => scenario.districts[next].id),
+      travel: district.travel,
       hours: district.hours,
       accounts: district.accounts,
       owner: scenario.representatives[owners[at]].id,
@@ -125,4 +133,43 @@ pub fn obeys_rules(scenario: Scenario, pins: [Size?], owners: [Size]) -> Bool {
   }
 
   joined.size == owners.size and moved <= scenario.max_accounts_moved
+}
+
+// Each district's trip, which is over any limit if it's cut off.
+pub fn slow_trips(scenario: Scenario, owners: [Size]) -> List<Int> {
+  var found = List.filled_by(owners.size, at => {
+    if scenario.representatives[owners[at]].home == at { 0 } else { 1 << 40 }
+  })
+
+  loop {
+    before = copy found
+    for at, district in scenario.districts {
+      for side, next in district.neighbors {
+        if owners[next] == owners[at] {
+          found[at] = min(found[at], found[next] + district.travel[side])
+        }
+      }
+    }
+
+    if found == before { return found }
+  }
+}
+
+pub fn keeps_limits(scenario: Scenario, limits: [TripLimit?], owners: [Size]) -> Bool {
+  for at, trip in slow_trips(scenario, owners) {
+    if limits[owners[at]] is some(limit) and trip > limit { return false }
+  }
+
+  true
+}
+
+// Limits that today's territories keep, with little or nothing to spare. A few people have none.
+pub fn limits_near_today(scenario: Scenario, edit rng: random.Rng) -> List<TripLimit?> {
+  var longest = List.filled(scenario.representatives.size, 0)
+  for at, trip in slow_trips(scenario, scenario.todays_owners()) {
+    owner = scenario.districts[at].owner
+    longest[owner] = max(longest[owner], trip)
+  }
+
+  longest.map(trip => if rng.chance(0.2) { none } else { TripLimit.of(trip + rng.below(5)) })
 }

@@ -1,7 +1,7 @@
 // The rules that a proposal has to obey, and the check that decides whether it does. Other code may
 // suggest any owners that it likes, but only `check` turns them into a Plan.
 import ./scenario { Hours, Scenario }
-import ./trips { Farthest, are_farthest }
+import ./trips { Farthest, TripLimit, are_farthest, keeps_limits }
 
 pub type Plan {
   pub readonly owners: List<Size>,        // each district's representative
@@ -11,7 +11,7 @@ pub type Plan {
   pub readonly districts_moved: Int,
 }
 
-// Pins are left to `honors`, since they change while a plan is kept.
+// Pins and limits are left to `honors` and `keeps_limits`, since they change while a plan is kept.
 pub spec fn Plan.is_valid(self, scenario: Scenario) -> Bool {
   obeys_rules(scenario, @owners)
     and @accounts_moved == moved_accounts(scenario, @owners, @owners.size)
@@ -27,8 +27,9 @@ pub spec fn obeys_rules(scenario: Scenario, owners: [Size]) -> Bool {
     and moved_accounts(scenario, owners, owners.size) <= scenario.max_accounts_moved
 }
 
-pub spec fn obeys_rules_today(scenario: Scenario) -> Bool {
-  obeys_rules(scenario, scenario.districts.map(district => district.owner))
+pub spec fn obeys_rules_today(scenario: Scenario, limits: [TripLimit?]) -> Bool {
+  today = scenario.districts.map(district => district.owner)
+  obeys_rules(scenario, today) and keeps_limits(scenario, limits, today)
 }
 
 pub spec fn Plan.is_todays(self, scenario: Scenario) -> Bool {
@@ -109,9 +110,17 @@ pub spec fn workload(scenario: Scenario, owners: [Size], person: Int, count: Int
 }
 
 // Returns none if these owners break a rule.
-pub fn check(scenario: Scenario, pins: [Size?], take owners: List<Size>) -> Plan? {
+pub fn check(
+  scenario: Scenario,
+  pins: [Size?],
+  limits: [TripLimit?],
+  take owners: List<Size>,
+) -> Plan? {
   claim if result is some(plan) { plan.owners == owners and plan.is_valid(scenario) }
-  claim (result is not none) == (obeys_rules(scenario, owners) and honors(pins, owners))
+  claim (result is not none)
+    == (obeys_rules(scenario, owners)
+      and honors(pins, owners)
+      and keeps_limits(scenario, limits, owners))
 
   if owners.size != scenario.districts.size or not keeps_pins(pins, owners) { return none }
   if owners.any(owner => owner >= scenario.representatives.size) { return none }
@@ -126,7 +135,17 @@ pub fn check(scenario: Scenario, pins: [Size?], take owners: List<Size>) -> Plan
   workloads = add_up_workloads(scenario, owners)
   districts_moved = count_districts_moved(scenario, owners)
   farthest = trips.find_farthest(scenario, owners)
-  Plan { owners, workloads, farthest, accounts_moved, districts_moved }
+  checked = Plan { owners, workloads, farthest, accounts_moved, districts_moved }
+  if checked.is_within(limits) { checked } else { none }
+}
+
+pub fn Plan.is_within(self, limits: [TripLimit?]) -> Bool {
+  if limits.size != @farthest.size { return false }
+  for person, farthest in @farthest {
+    if not trips.allows(limits[person], farthest.trip) { return false }
+  }
+
+  true
 }
 
 pub fn keeps_pins(pins: [Size?], owners: [Size]) -> Bool {

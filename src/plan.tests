@@ -1,8 +1,10 @@
+import random
 import ./maps { drawn, grid, no_pins }
 
 test "a plan shows its workloads and its disruption" {
   scenario = maps.weighted_grid(["AaaB"], 9, at => (100 * (at + 1), at + 2))
-  plan = check(scenario, no_pins(scenario), drawn(["abbb"])) else panic("it obeys the rules")
+  plan = check(scenario, no_pins(scenario), [none, none], drawn(["abbb"]))
+    else panic("it obeys the rules")
   expect plan.workloads == [100, 900]
   expect plan.imbalance() == 4 and plan.accounts_moved == 7 and plan.districts_moved == 2
 }
@@ -10,21 +12,25 @@ test "a plan shows its workloads and its disruption" {
 test "owners that break any one rule are refused" {
   scenario = grid(["Aaa", "aaB"], 2)
   pins = no_pins(scenario)
-  expect check(scenario, pins, drawn(["aab", "abb"])) is not none
-  expect check(scenario, pins, drawn(["abb", "abb"])) is none  // over the allowance
-  expect check(scenario, pins, drawn(["aaa", "bab"])) is none  // cut off
-  expect check(scenario, pins, drawn(["aaa", "aaa"])) is none  // a home given away
-  expect check(scenario, pins, drawn(["aac", "aab"])) is none  // an unknown owner
-  expect check(scenario, pins, drawn(["aaa", "aa"])) is none   // a district left out
-  expect check(scenario, [none, none, 0, none, none, none], drawn(["aab", "abb"])) is none
+  limits = scenario.starting_limits()
+  expect check(scenario, pins, limits, drawn(["aab", "abb"])) is not none
+  expect check(scenario, pins, limits, drawn(["abb", "abb"])) is none  // over the allowance
+  expect check(scenario, pins, limits, drawn(["aaa", "bab"])) is none  // cut off
+  expect check(scenario, pins, limits, drawn(["aaa", "aaa"])) is none  // a home given away
+  expect check(scenario, pins, limits, drawn(["aac", "aab"])) is none  // an unknown owner
+  expect check(scenario, pins, limits, drawn(["aaa", "aa"])) is none   // a district left out
+  expect check(scenario, [none, none, 0, none, none, none], limits, drawn(["aab", "abb"])) is none
 }
 
 test "the check accepts exactly the owners that obey the rules" {
   scenario = maps.small_map(each(0..60))
   var pins = no_pins(scenario)
   if each(false, true) { pins[pins.size - 1] = 0 }
+  var rng = random.new(0)
+  limits = each(scenario.starting_limits(), maps.limits_near_today(scenario, edit rng))
   for owners in maps.every_assignment(scenario) {
-    expect (check(scenario, pins, owners) is not none) == maps.obeys_rules(scenario, pins, owners)
+    expect (check(scenario, pins, limits, owners) is not none)
+      == (maps.obeys_rules(scenario, pins, owners) and maps.keeps_limits(scenario, limits, owners))
   }
 }
 

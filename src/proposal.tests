@@ -2,8 +2,8 @@ import ./maps
 
 test "a proposal names each move and each territory" {
   scenario = maps.weighted_grid(["AaaB"], 9, at => (125 * (at + 1), at + 2))
-  found =
-    plan.check(scenario, maps.no_pins(scenario), maps.drawn(["aabb"])) else panic("it's valid")
+  found = plan.check(scenario, maps.no_pins(scenario), [none, none], maps.drawn(["aabb"]))
+    else panic("it's valid")
   expect describe("q", 2, scenario, found) == Proposal {
     call: "q",
     number: 2,

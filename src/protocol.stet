@@ -3,6 +3,7 @@
 import json { Json }
 import ./proposal { Proposal }
 import ./scenario { DistrictInput, Id, Percent, RepresentativeInput }
+import ./trips { TripLimit }
 
 pub type Request = solve(Solve) | pin(Pin) | stop(CallName)
 pub Request is Json { tag = :member("type") }
@@ -22,6 +23,7 @@ pub data Solve {
   districts: List<DistrictInput>,
   representatives: List<RepresentativeInput>,
   max_accounts_moved: Size,
+  max_trip: TripLimit? = none,     // for those who don't give their own
   tolerance_percent: Percent = 1,  // of the mean workload
   seconds: Seconds = 30,           // how long the call stays open
   seed: Int = 0,

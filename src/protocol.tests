@@ -12,6 +12,8 @@ test "each field is accepted up to its limit, and no further" {
     (`"hours":8`, `"hours":`, "0", "-0.01", "1000000", "1000000.01"),
     (`"accounts":3`, `"accounts":`, "0", "-1", "1000000", "1000001"),
     (`["d"]`, `["d"],"travel":`, "[1]", "[0]", "[10000]", "[10001]"),
+    (`"solve"`, `"solve","max_trip":`, "0", "-1", "1000000000", "1000000001"),
+    (`"home":"a"`, `"home":"a","max_trip":`, "0", "-1", "1000000000", "1000000001"),
     (`"solve"`, `"solve","seconds":`, "1", "0", "3600", "3601"),
     (`"solve"`, `"solve","tolerance_percent":`, "0", "-0.01", "100", "100.01"),
   ] {

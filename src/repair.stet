@@ -47,7 +47,7 @@ fn undo_excess_moves(scenario: Scenario, pins: [Size?], take owners: List<Size>)
   // whole corridor each time, which takes too long on a huge one.
   is_lifeline = corridors.lifelines(scenario, pins, owners, plan.steps_from_home(scenario, owners))
 
-  var board = Board(scenario, pins, owners), queue = Deque<Size>()
+  var board = Board(scenario, pins, [], owners), queue = Deque<Size>()
   for district in 0..scenario.districts.size { queue.push_back(district) }
   while board.accounts_moved > scenario.max_accounts_moved and queue.pop_front() is some(district) {
     if board.effort() > max_effort { break }

@@ -2,6 +2,7 @@
 // Districts and representatives have ids on the wire, and go by their positions everywhere else.
 import json { Json }
 import ./travel { Travel }
+import ./trips { TripLimit }
 import ./valid_input { are_distinct, has_known_neighbors, is_valid_today, leads_home }
 
 const max_districts = 50_000
@@ -26,7 +27,7 @@ pub data DistrictInput is Json {
   owner: Id,
 }
 
-pub data RepresentativeInput is Json { id: Id, home: Id }
+pub data RepresentativeInput is Json { id: Id, home: Id, max_trip: TripLimit? = none }
 
 pub data District {
   id: Id,
@@ -37,7 +38,8 @@ pub data District {
   owner: Size,  // who has it today
 } where travel.size == neighbors.size
 
-pub data Representative { id: Id, home: Size }
+// A call begins with these limits, and keeps its own from there.
+pub data Representative { id: Id, home: Size, starting_limit: TripLimit? }
 
 pub type Scenario {
   pub readonly districts: List<District>,
@@ -95,6 +97,18 @@ pub spec fn lists(districts: [DistrictInput], here: Int, there: Int) -> Bool {
     and districts[here].neighbors.has(districts[there].id)
 }
 
+// Whether each person starts with their own limit, or else with the one for everyone.
+pub spec fn Scenario.has_limits_as_sent(
+  self,
+  representatives: [RepresentativeInput],
+  max_trip: TripLimit?,
+) -> Bool {
+  @representatives.size == representatives.size and every at, sent in representatives {
+    @representatives[at].starting_limit
+      == if sent.max_trip is none { max_trip } else { sent.max_trip }
+  }
+}
+
 // Whether the tolerance is this share of the mean workload, rounded down to a hundredth of an hour.
 pub spec fn Scenario.tolerates(self, share: Percent) -> Bool {
   total = @districts.sum(district => district.hours.units)
@@ -115,11 +129,13 @@ pub fn Scenario.new(
   representatives: [RepresentativeInput],
   max_accounts_moved: Size,
   tolerance_percent: Percent = 0,
+  max_trip: TripLimit? = none,
 ) -> Scenario {
   claim if succeeds {
     result.is_as_sent(districts, representatives)
       and result.max_accounts_moved == max_accounts_moved
       and result.tolerates(tolerance_percent)
+      and result.has_limits_as_sent(representatives, max_trip)
   }
 
   claim if is_valid_today(districts, representatives) { succeeds }
@@ -149,6 +165,7 @@ pub fn Scenario.new(
     id: person.id,
     home: district_positions.get(person.home)
       else refuse("representative {person.id} has an unknown home, {person.home}"),
+    starting_limit: person.max_trip else max_trip,
   })
 
   is_reached = reach_from_homes(numbered, people)
@@ -224,6 +241,10 @@ fn share_of_mean_workload(districts: [District], people: Size, share: Percent) -
 }
 
 pub fn Scenario.todays_owners(self) -> List<Size> { @districts.map(district => district.owner) }
+
+pub fn Scenario.starting_limits(self) -> List<TripLimit?> {
+  @representatives.map(person => person.starting_limit)
+}
 
 fn check_sizes(districts: [DistrictInput], representatives: [RepresentativeInput]) {
   if not 1 <= districts.size <= max_districts {

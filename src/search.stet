@@ -7,6 +7,7 @@ import random { Rng }
 import ./board { Board, Effect, Trade }
 import ./plan { Plan, Score }
 import ./scenario { Scenario }
+import ./trips { TripLimit }
 
 const stages_per_pass = 100
 const fruitless_passes_to_settle = 8
@@ -40,9 +41,15 @@ pub fn Search.respect_pin(edit self, district: Size, person: Size) {
 pub fn Search.start_over(edit self) { self = Search { rng: @rng } }
 
 // Runs one round, and returns owners that score better than `best`, if it comes across any.
-pub fn Search.advance(edit self, scenario: Scenario, pins: [Size?], best: Plan) -> List<Size>? {
+pub fn Search.advance(
+  edit self,
+  scenario: Scenario,
+  pins: [Size?],
+  limits: [TripLimit?],
+  best: Plan,
+) -> List<Size>? {
   var pass = @pass.take() else @begin_pass(scenario, best)
-  var board = Board(scenario, pins, pass.owners)
+  var board = Board(scenario, pins, limits, pass.owners)
   var record = Record { owners: pass.owners, score: best.score(scenario) }
   while pass.stage < stages_per_pass and board.effort() < effort_per_round {
     if pass.choose_trade(edit board, edit @rng, scenario.max_accounts_moved) is some(trade) {

@@ -11,7 +11,8 @@ import ./plan { obeys_rules_today }
 import ./proposal { Proposal, gives_each_district_to_its_owner }
 import ./protocol { CallName, Code, Done, Ending, Pin, Pinned, Refusal, Reply, Request, Solve }
 import ./scenario { Id, InvalidScenario, Scenario }
-import ./valid_input { is_valid_today }
+import ./trips
+import ./valid_input { is_valid_today, is_within_limits_today }
 
 const max_open_calls = 16
 const max_cpu_per_turn = 20s  // several times what the hardest pin takes
@@ -50,7 +51,7 @@ pub fn Session.answer(edit self, line: [u8]) -> List<Reply> {
 
   // Valid territories come back as proposal 1, unless the server has no room or hits a fault.
   claim if succeeds and protocol.parse(line) returns :solve(solve) {
-    if is_valid_today(solve.districts, solve.representatives) {
+    if needs_no_mending(solve) {
       begins_from_today(solve.call, result)
         or (result is [:error(refusal)] and (old self).has_excuse(solve.call, refusal))
     }
@@ -93,7 +94,7 @@ fn Session.solve(edit self, request: Solve) -> List<Reply> {
     result is [:started(_), :proposal(_)] and @keeps_pins(old self, result)
   }
 
-  claim if is_valid_today(request.districts, request.representatives) {
+  claim if needs_no_mending(request) {
     if succeeds { begins_from_today(request.call, result) }
       and if fails Refusal(refusal) { (old self).has_excuse(request.call, refusal) }
   }
@@ -128,23 +129,34 @@ fn start_call(request: Solve) -> Call {
     every pin in result.pins { pin is none }
   }
 
-  claim if is_valid_today(request.districts, request.representatives) {
+  claim if needs_no_mending(request) {
     succeeds and result.latest.value.is_todays(result.scenario.value)
   }
 
   scenario = Scenario(
     request.districts, request.representatives, request.max_accounts_moved,
-    request.tolerance_percent,
+    request.tolerance_percent, request.max_trip,
   ) catch InvalidScenario { reason } {
     fail Refusal { call: request.call, code: :bad_scenario, message: reason }
   }
 
-  proof valid_input.stays_valid(scenario, request.districts, request.representatives)
-  Call.start(request.call, scenario, request.seed) else fail Refusal {
+  proof valid_input.stays_valid(
+    scenario, request.districts, request.representatives, request.max_trip,
+  )
+  frozen = Frozen.of(scenario)
+  Call.start(request.call, frozen, request.seed) else fail Refusal {
     call: request.call,
     code: :no_plan,
-    message: "no way was found to connect today's territories to their homes within the allowance",
+    message: explain_no_start(frozen.value),
   }
+}
+
+fn explain_no_start(scenario: Scenario) -> Text {
+  overrun = trips.worst_overrun(scenario, scenario.starting_limits(), scenario.todays_owners())
+    else return "no way was found to connect today's territories to their homes within the allowance"
+  id = scenario.districts[overrun.district].id
+  "the trip to district {id} is {overrun.trip}, over the limit of {overrun.limit}, "
+    + "and no way was found to mend today's territories within the allowance"
 }
 
 fn Session.pin(edit self, request: Pin) -> List<Reply> {
@@ -200,7 +212,7 @@ fn look_up(scenario: Scenario, pin: Pin) -> (Size, Size) {
 table explain(error: PinError) -> (Code, Str) {
   :pinned_to_another => (:bad_pin, "it's pinned to someone else")
   :home_of_another   => (:bad_pin, "it's someone else's home")
-  :no_plan           => (:no_plan, "no plan was found that keeps the other pins and the allowance")
+  :no_plan           => (:no_plan, "no plan was found that keeps the other pins, the limits and the allowance")
 }
 
 // Gives the next call a round of its search.

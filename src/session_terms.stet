@@ -33,6 +33,13 @@ pub spec fn is_call_for(call: Call, request: Solve) -> Bool {
     and call.scenario.value.is_as_sent(request.districts, request.representatives)
     and call.scenario.max_accounts_moved == request.max_accounts_moved
     and call.scenario.value.tolerates(request.tolerance_percent)
+    and call.scenario.value.has_limits_as_sent(request.representatives, request.max_trip)
+    and call.limits == call.scenario.value.starting_limits()
+}
+
+spec fn needs_no_mending(request: Solve) -> Bool {
+  is_valid_today(request.districts, request.representatives)
+    and is_within_limits_today(request.districts, request.representatives, request.max_trip)
 }
 
 // Whether what the replies say is true of the calls as they now stand.
@@ -89,12 +96,13 @@ spec fn Session.is_acknowledged(self, request: Pin, replies: [Reply]) -> Bool {
   }
 }
 
-// Whether today's territories obey the rules, and this pin and those so far are to today's owners.
+// Whether today's territories obey the rules and the limits, and this pin and those so far are to
+// today's owners.
 spec fn Session.must_accept(self, request: Pin) -> Bool {
   any open in @calls {
     scenario = open.call.scenario.value
     open.call.id == request.call
-      and obeys_rules_today(scenario)
+      and obeys_rules_today(scenario, open.call.limits)
       and open.call.has_only_todays_pins()
       and scenario.owner_id(request.district) is some(owner)
       and (request.representative is none or request.representative == owner)

@@ -1,6 +1,8 @@
 // How far each district is from its representative's home, staying inside that territory.
 import ./scenario { Scenario }
 
+pub type TripLimit = Int where 0 <= it <= 1_000_000_000
+
 // A territory's farthest district, and the trip to it.
 pub data Farthest { district: Size, trip: Int }
 
@@ -47,6 +49,15 @@ pub spec fn are_farthest(scenario: Scenario, owners: [Size], farthest: [Farthest
     and every person, each in farthest { is_farthest(scenario, owners, person, each) }
 }
 
+// Whether everyone who has a limit can get to each of their districts within it.
+pub spec fn keeps_limits(scenario: Scenario, limits: [TripLimit?], owners: [Size]) -> Bool {
+  limits.size == scenario.representatives.size and every district, owner in owners {
+    if limits.get(owner) is some(some(limit)) { is_within(scenario, owners, district, limit) }
+  }
+}
+
+pub fn allows(limit: TripLimit?, trip: Int) -> Bool { trip <= (limit else return true) }
+
 // A district that a search has reached, and how long that took.
 pub data Visit { district: Size, trip: Int }
 
@@ -86,4 +97,18 @@ pub fn find_farthest(scenario: Scenario, owners: [Size]) -> List<Farthest> {
   }
 
   farthest
+}
+
+pub data Overrun { district: Size, trip: Int, limit: TripLimit }
+
+// Returns the district that's furthest over its owner's limit, if any is.
+pub fn worst_overrun(scenario: Scenario, limits: [TripLimit?], owners: [Size]) -> Overrun? {
+  var overruns = List<Overrun>()
+  for district, found in measure(scenario, owners) {
+    if found is some(trip) and limits[owners[district]] is some(limit) and trip > limit {
+      overruns.push(Overrun { district, trip, limit })
+    }
+  }
+
+  overruns.min_by(overrun => (overrun.limit - overrun.trip, overrun.district))
 }

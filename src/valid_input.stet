@@ -2,7 +2,8 @@
 // sent, so they share nothing with the code that numbers and checks it.
 import ./plan { can_reach, obeys_rules_today }
 import ./scenario { DistrictInput, Id, RepresentativeInput, Scenario, lists }
-import ./travel { has_times, is_given }
+import ./travel { has_times, is_given, takes }
+import ./trips { TripLimit }
 
 // The scenario is within README.md's limits, no id is repeated or unknown, and no travel is
 // missing.
@@ -86,14 +87,58 @@ pub spec fn leads_home(
   }
 }
 
+// Today, nobody has a trip over their own limit, or over `max_trip` if they have none.
+pub spec fn is_within_limits_today(
+  districts: [DistrictInput],
+  people: [RepresentativeInput],
+  max_trip: TripLimit?,
+) -> Bool {
+  every at, district in districts {
+    every person in people {
+      if person.id == district.owner and (person.max_trip else max_trip) is some(limit) {
+        is_near_home(districts, people, at, limit)
+      }
+    }
+  }
+}
+
+// Whether a district is at most this much travel from its owner's home, within their territory.
+pub spec fn is_near_home(
+  districts: [DistrictInput],
+  people: [RepresentativeInput],
+  at: Int,
+  time: Int,
+) -> Bool {
+  decreases time
+
+  district = districts.get(at) else return false
+  if time < 0 { return false }
+  if people.any(person => person.id == district.owner and person.home == district.id) {
+    return true
+  }
+
+  any next, other in districts {
+    other.owner == district.owner
+      and (lists(districts, at, next) or lists(districts, next, at))
+      and any crossing in 1..=time {
+        takes(districts, next, at, crossing)
+          and is_near_home(districts, people, next, time - crossing)
+      }
+  }
+}
+
 // Numbering a valid scenario gives one whose territories obey plan.stet's rules.
 pub proof fn stays_valid(
   scenario: Scenario,
   districts: [DistrictInput],
   people: [RepresentativeInput],
+  max_trip: TripLimit?,
 ) {
-  require scenario.is_as_sent(districts, people)
-  claim if is_valid_today(districts, people) { obeys_rules_today(scenario) }
+  require scenario.is_as_sent(districts, people), scenario.has_limits_as_sent(people, max_trip)
+  claim if is_valid_today(districts, people)
+      and is_within_limits_today(districts, people, max_trip) {
+    obeys_rules_today(scenario, scenario.starting_limits())
+  }
 
   owners = scenario.districts.map(district => district.owner)
   prove every at in 0..districts.size {
