@@ -38,7 +38,7 @@ pub fn Board.new(
   take owners: List<Size>,
 ) -> Board {
   workloads = plan.add_up_workloads(scenario, owners)
-  has_limits = limits.any(limit => limit is not none)
+  has_limits = trips.is_anyone_limited(limits)
   var board = Board {
     scenario,
     pins,

@@ -193,7 +193,7 @@ fn mended_plan(
   }
 
   plan.check(scenario, pins, limits, owners)
-    else plan.check(scenario, pins, limits, repair.mend(scenario, pins, owners))
+    else plan.check(scenario, pins, limits, try repair.mend(scenario, pins, limits, owners))
 }
 
 fn Call.propose(edit self, take next: Frozen<Plan>) {

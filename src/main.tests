@@ -162,6 +162,12 @@ test "giving away a shortcut counts against the limit of the person who loses it
   })
 }
 
+test "territories that are over a limit today are mended first" with scenarios {
+  with_server(() => {
+    expect plans(send("a", with_max_trip(line_map, 40))) == ["abc 30 to c, de 40 to d, at 20.00"]
+  })
+}
+
 test "a refusal names a district that's too far today, its trip and its limit" with scenarios {
   with_server(() => {
     for (max_trip, allowance) in [(40, 0), (39, 5)] {

@@ -2,24 +2,42 @@
 // it returns has to go through plan.check.
 import ./board { Board }
 import ./corridors
+import ./handover
 import ./plan
 import ./scenario { Scenario }
+import ./trips { TripLimit }
 
 const max_effort = 100_000_000  // under a second
 const max_effort_on_lifelines = 10_000_000
 
-pub fn mend(scenario: Scenario, pins: [Size?], take owners: List<Size>) -> List<Size> {
+pub fn mend(
+  scenario: Scenario,
+  pins: [Size?],
+  limits: [TripLimit?],
+  take owners: List<Size>,
+) -> List<Size>? {
   for position, person in scenario.representatives { owners[person.home] = position }
-  mended = tidy_up(scenario, pins, corridors.join_pins(scenario, pins, owners))
+  mended = try tidy_up(scenario, pins, limits, corridors.join_pins(scenario, pins, owners))
   if plan.count_accounts_moved(scenario, mended) <= scenario.max_accounts_moved { return mended }
 
   // Giving away all that's cut off moves too many accounts, so let its owners keep some.
-  tidy_up(scenario, pins, corridors.join_pins_and_pieces(scenario, pins, owners))
+  tidy_up(scenario, pins, limits, corridors.join_pins_and_pieces(scenario, pins, owners))
 }
 
-fn tidy_up(scenario: Scenario, pins: [Size?], take owners: List<Size>) -> List<Size> {
+fn tidy_up(
+  scenario: Scenario,
+  pins: [Size?],
+  limits: [TripLimit?],
+  take owners: List<Size>,
+) -> List<Size>? {
   adopt_stranded(scenario, edit owners)
-  undo_excess_moves(scenario, pins, owners)
+  if trips.is_anyone_limited(limits) {
+    is_lifeline =
+      corridors.lifelines(scenario, pins, owners, plan.steps_from_home(scenario, owners))
+    owners = try handover.bring_within_limits(scenario, limits, owners, is_lifeline)
+  }
+
+  undo_excess_moves(scenario, pins, limits, owners)
 }
 
 // Gives each district that's cut off from its owner's home to the nearest territory.
@@ -42,12 +60,17 @@ fn adopt_stranded(scenario: Scenario, edit owners: List<Size>) {
 
 // Trades districts back to today's owners, until the allowance is met, no more can go back, or it
 // has taken too long.
-fn undo_excess_moves(scenario: Scenario, pins: [Size?], take owners: List<Size>) -> List<Size> {
+fn undo_excess_moves(
+  scenario: Scenario,
+  pins: [Size?],
+  limits: [TripLimit?],
+  take owners: List<Size>,
+) -> List<Size> {
   // A district on a pin's way home can go back if there's another way. But finding out explores the
   // whole corridor each time, which takes too long on a huge one.
   is_lifeline = corridors.lifelines(scenario, pins, owners, plan.steps_from_home(scenario, owners))
 
-  var board = Board(scenario, pins, [], owners), queue = Deque<Size>()
+  var board = Board(scenario, pins, limits, owners), queue = Deque<Size>()
   for district in 0..scenario.districts.size { queue.push_back(district) }
   while board.accounts_moved > scenario.max_accounts_moved and queue.pop_front() is some(district) {
     if board.effort() > max_effort { break }

@@ -1,7 +1,9 @@
 // How far each district is from its representative's home, staying inside that territory.
 import ./scenario { Scenario }
 
-pub type TripLimit = Int where 0 <= it <= 1_000_000_000
+pub const highest_limit = 1_000_000_000  // which is more than any trip
+
+pub type TripLimit = Int where 0 <= it <= highest_limit
 
 // A territory's farthest district, and the trip to it.
 pub data Farthest { district: Size, trip: Int }
@@ -57,6 +59,8 @@ pub spec fn keeps_limits(scenario: Scenario, limits: [TripLimit?], owners: [Size
 }
 
 pub fn allows(limit: TripLimit?, trip: Int) -> Bool { trip <= (limit else return true) }
+
+pub fn is_anyone_limited(limits: [TripLimit?]) -> Bool { limits.any(limit => limit is not none) }
 
 // A district that a search has reached, and how long that took.
 pub data Visit { district: Size, trip: Int }
