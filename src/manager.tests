@@ -5,9 +5,11 @@ import ./proposal { Move, Proposal }
 import ./protocol { Pinned, Reply, Solve }
 import ./scenario { DistrictInput, Hours, Id, Percent, RepresentativeInput }
 import ./travel { Travel }
+import ./trips { TripLimit }
 
 // A connected map of up to 12 districts, listed in no particular order. In one map of three, some
-// of today's owners are scrambled, which usually breaks the rules. Most maps give their travel.
+// of today's owners are scrambled, which usually breaks the rules. Most maps give their travel,
+// and about half have limits.
 pub fn random_request(call: Id, seed: Int) -> Solve {
   var rng = random.new(seed), districts = List<DistrictInput>()
   count = 2 + rng.below(3)
@@ -50,11 +52,18 @@ pub fn random_request(call: Id, seed: Int) -> Solve {
     }
   }
 
+  var max_trip: TripLimit? = none
+  if rng.chance(0.3) { max_trip = rng.below(16) }
+  for edit person in representatives {
+    if rng.chance(0.1) { person.max_trip = rng.below(16) }
+  }
+
   Solve {
     call,
     districts,
     representatives,
     max_accounts_moved: rng.below(14),
+    max_trip,
     tolerance_percent,
     seed,
   }
@@ -63,11 +72,15 @@ pub fn random_request(call: Id, seed: Int) -> Solve {
 pub type Manager {
   pub request: Solve,
   pins: List<Pinned> = [],
+  limits: List<TripLimit?>,
   latest: Proposal? = none,
   is_forced: Bool = false,  // whether a pin has made the latest proposal obsolete
 }
 
-pub fn Manager.new(take request: Solve) -> Manager { Manager { request } }
+pub fn Manager.new(take request: Solve) -> Manager {
+  limits = request.representatives.map(person => person.max_trip else request.max_trip)
+  Manager { request, limits }
+}
 
 // Takes the replies to one request, or from one round of the search.
 pub fn Manager.read(edit self, replies: [Reply]) {
@@ -100,12 +113,21 @@ fn Manager.read_proposal(edit self, proposal: Proposal) {
   check_territories(@request, proposal)
   check_numbers(@request, proposal)
   check_trips(@request, proposal)
+  expect @is_within_limits(proposal)
   if @latest is some(last) and not @is_forced {
     expect rank(@request, proposal) < rank(@request, last)
   }
 
   @latest = proposal
   @is_forced = false
+}
+
+fn Manager.is_within_limits(self, proposal: Proposal) -> Bool {
+  for at, territory in proposal.territories {
+    if @limits[at] is some(limit) and territory.longest_trip > limit { return false }
+  }
+
+  true
 }
 
 fn owner_in(proposal: Proposal, district: Id) -> Id {

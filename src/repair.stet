@@ -17,11 +17,11 @@ pub fn mend(
   take owners: List<Size>,
 ) -> List<Size>? {
   for position, person in scenario.representatives { owners[person.home] = position }
-  mended = try tidy_up(scenario, pins, limits, corridors.join_pins(scenario, pins, owners))
+  mended = try tidy_up(scenario, pins, limits, corridors.join_pins(scenario, pins, limits, owners))
   if plan.count_accounts_moved(scenario, mended) <= scenario.max_accounts_moved { return mended }
 
   // Giving away all that's cut off moves too many accounts, so let its owners keep some.
-  tidy_up(scenario, pins, limits, corridors.join_pins_and_pieces(scenario, pins, owners))
+  tidy_up(scenario, pins, limits, corridors.join_pins_and_pieces(scenario, pins, limits, owners))
 }
 
 fn tidy_up(
@@ -32,8 +32,7 @@ fn tidy_up(
 ) -> List<Size>? {
   adopt_stranded(scenario, edit owners)
   if trips.is_anyone_limited(limits) {
-    is_lifeline =
-      corridors.lifelines(scenario, pins, owners, plan.steps_from_home(scenario, owners))
+    is_lifeline = find_lifelines(scenario, pins, limits, owners)
     owners = try handover.bring_within_limits(scenario, limits, owners, is_lifeline)
   }
 
@@ -68,7 +67,7 @@ fn undo_excess_moves(
 ) -> List<Size> {
   // A district on a pin's way home can go back if there's another way. But finding out explores the
   // whole corridor each time, which takes too long on a huge one.
-  is_lifeline = corridors.lifelines(scenario, pins, owners, plan.steps_from_home(scenario, owners))
+  is_lifeline = find_lifelines(scenario, pins, limits, owners)
 
   var board = Board(scenario, pins, limits, owners), queue = Deque<Size>()
   for district in 0..scenario.districts.size { queue.push_back(district) }
@@ -84,4 +83,14 @@ fn undo_excess_moves(
   }
 
   board.owners
+}
+
+fn find_lifelines(
+  scenario: Scenario,
+  pins: [Size?],
+  limits: [TripLimit?],
+  owners: [Size],
+) -> List<Bool> {
+  distances = corridors.distances_from_home(scenario, limits, owners)
+  corridors.lifelines(scenario, pins, limits, owners, distances)
 }

@@ -88,3 +88,18 @@ test "with allowance to spare and no pins, limits are kept if any plan keeps the
     expect plan.check(scenario, pins, limits, owners) is not none
   }
 }
+
+test "a pin's corridor moves more accounts if the cheapest one is over the limit" {
+  scenario =
+    maps.weighted_grid(["Abbb", "bbbb", "bbbB"], 99, at => (100, if at == 1 { 50 } else { 1 }))
+  var pins = no_pins(scenario)
+  pins[2] = 0
+  expect mend(scenario, pins, [3, none], scenario.todays_owners())
+    == drawn(["aaab", "bbbb", "bbbb"])
+}
+
+test "districts that are too far get a shortcut, if handing them over is over the allowance" {
+  scenario = grid(["Abaaaaa", "aBacccc", "aaacccC"], 1)
+  expect mend(scenario, no_pins(scenario), [6, none, none], scenario.todays_owners())
+    == drawn(["aaaaaaa", "abacccc", "aaacccc"])
+}
