@@ -45,6 +45,7 @@ pub type Call {
   }
 
 pub type PinError = pinned_to_another | home_of_another | no_plan
+pub data NoPlan {}
 
 // Returns none if there's no plan to start from.
 pub fn Call.start(id: Id, take scenario: Frozen<Scenario>, seed: Int) -> Call? {
@@ -131,6 +132,43 @@ pub fn Call.pin(edit self, district: Size, person: Size) {
   @search.start_over()
 }
 
+// Replaces a person's limit. If the latest proposal breaks the new one, this makes another, so a
+// limit is only accepted with a plan in hand that keeps it.
+pub fn Call.limit(edit self, person: Size, max_trip: TripLimit) {
+  require person < @limits.size
+  spec asked = (old @limits).with_item_at(person, max_trip)
+  claim if succeeds { @limits == asked and not @is_settled() }
+  claim @pins == old @pins
+  claim if fails { identical(self, old self) }
+
+  // It makes a new proposal only if the limit forces one.
+  claim keeps_limits(@scenario.value, asked, (old @latest).owners)
+    == (succeeds and @proposal_count == old @proposal_count)
+
+  // A manager can always have a limit that a remembered proposal keeps.
+  claim every at, past in old @replaced {
+    is_remembered = at == 0 or at >= (old @replaced).size - 31
+    if is_remembered and honors(@pins, past.owners) {
+      if keeps_limits(@scenario.value, asked, past.owners) { succeeds }
+    }
+  }
+
+  // The same goes for valid territories today, even if they broke an earlier limit.
+  claim if obeys_rules_today(@scenario.value, asked) and (old self).has_only_todays_pins() {
+    succeeds
+  }
+
+  var limits = @limits
+  limits[person] = max_trip
+  if not @latest.value.is_within(limits) {
+    replacement = @plan_for(@pins, limits) else fail NoPlan {}
+    @propose(replacement)
+  }
+
+  @limits = limits
+  @search.start_over()
+}
+
 pub spec fn Call.has_only_todays_pins(self) -> Bool {
   every at, pin in @pins { pin is none or pin == @scenario.districts.get(at)?.owner }
 }
@@ -139,6 +177,10 @@ pub spec fn Call.has_pin(self, district: Id, representative: Id) -> Bool {
   @scenario.district_positions.get(district) is some(at)
     and @pins[at] is some(person)
     and @scenario.representatives[person].id == representative
+}
+
+pub spec fn Call.has_limit(self, representative: Id, max_trip: TripLimit) -> Bool {
+  @scenario.representative_positions.get(representative) is some(at) and @limits[at] == max_trip
 }
 
 pub spec fn Call.latest_gives(self, district: Id, representative: Id) -> Bool {

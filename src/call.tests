@@ -137,3 +137,11 @@ test "a pin holds when the pass in progress has already traded that district awa
   while not call.is_settled() { call.advance() }
   expect call.latest.owners == drawn(["aaaaaaab"])
 }
+
+test "a limit holds when the pass in progress has already gone over it" {
+  var call = start(grid(["AaaaaaaB"], 9))
+  call.search = search.search_from(drawn(["aaaabbbb"]))
+  call.limit(1, 1)
+  while not call.is_settled() { call.advance() }
+  expect call.latest.owners == drawn(["aaaaaabb"])
+}

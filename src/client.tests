@@ -1,8 +1,9 @@
 // A manager's side of the protocol, for the tests.
 import json
 import server/scenarios { write_bytes }
-import ./protocol { Pin, Reply, Request }
+import ./protocol { Limit, Pin, Reply, Request }
 import ./scenario { Id }
+import ./trips { TripLimit }
 
 // Sends a line on the named connection, and returns the lines that arrive before the next pause.
 pub fn send(connection: Str, line: Str) -> List<Text> { exchange(connection, line + "\n") }
@@ -55,6 +56,10 @@ pub fn pin(call: Id, district: Id, representative: Id? = none) -> Text {
   json.encode(Request.pin(Pin { call, district, representative }))
 }
 
+pub fn limit(call: Id, representative: Id, max_trip: TripLimit) -> Text {
+  json.encode(Request.limit(Limit { call, representative, max_trip }))
+}
+
 pub fn stop(call: Str) -> Text { `{"type":"stop","call":"` + call + `"}` }
 
 // Shortens each reply to its call and its gist. A proposal's gist is its number and its
@@ -68,6 +73,8 @@ pub fn gist(lines: [Text]) -> List<Text> {
     }
     :pinned(reply) =>
       "{reply.call} pinned {reply.district} {reply.representative} #{reply.proposal}"
+    :limited(reply) =>
+      "{reply.call} limited {reply.representative} {reply.max_trip} #{reply.proposal}"
     :settled(reply) => "{reply.call} settled"
     :done(reply) => "{reply.call} {reply.reason.name}"
     :error(reply) => "{reply.call else "-"} {reply.code.name}"

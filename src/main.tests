@@ -2,7 +2,7 @@
 import tasks
 import server/scenarios { checkpoint, send_sigterm, wait, write_bytes }
 import ./client {
-  exchange, gist, line_map, loop_map, pin, plans, receive, send, solve, stop, with_max_trip,
+  exchange, gist, limit, line_map, loop_map, pin, plans, receive, send, solve, stop, with_max_trip,
 }
 import ./scenario { Id }
 
@@ -175,6 +175,59 @@ test "a refusal names a district that's too far today, its trip and its limit" w
       expect gist(lines) == ["q no_plan"]
       expect lines[0].contains("the trip to district d is 60, over the limit of {max_trip},")
     }
+  })
+}
+
+test "a higher limit wakes the search, and allows a pin that was refused" with scenarios {
+  with_server(() => {
+    expect gist(send("a", with_max_trip(line_map, 70))).last_items(2)
+      == ["q #2 ab|cde", "q settled"]
+    expect gist(send("a", pin("q", "b", "bo"))) == ["q no_plan"]
+
+    lines = send("a", `{"type":"limit","call":"q","representative":"bo","max_trip":90}`)
+    expect lines[0]
+      == `{"type":"limited","call":"q","representative":"bo","max_trip":90,"proposal":2}`
+    expect gist(lines[1..]) == ["q #3 a|bcde", "q settled"]
+    expect gist(send("a", pin("q", "b", "bo"))) == ["q pinned b bo #3"]
+  })
+}
+
+test "a lower limit forces a new proposal, but never costs a pin" with scenarios {
+  with_server(() => {
+    _ = send("a", line_map)
+    expect gist(send("a", pin("q", "d", "bo"))) == ["q pinned d bo #2"]
+    expect gist(send("a", limit("q", "bo", 40)))
+      == ["q limited bo 40 #3", "q #3 abc|de", "q settled"]
+    expect gist(send("a", limit("q", "bo", 39))) == ["q no_plan"]
+    expect gist(send("a", limit("q", "bo", 40))) == ["q limited bo 40 #3", "q settled"]
+    expect gist(send("a", limit("q", "cy", 40))) == ["q bad_limit"]
+    expect gist(send("a", limit("other", "bo", 40))) == ["other unknown_call"]
+    for fields in [
+      `"representative":"bo"`,
+      `"max_trip":40`,
+      `"representative":"bo","max_trip":-1`,
+    ] {
+      expect gist(send("a", `{"type":"limit","call":"q",` + fields + "}")) == ["q bad_request"]
+    }
+  })
+}
+
+test "today's territories can be pinned once their limit is raised" with scenarios {
+  with_server(() => {
+    _ = send("a", with_max_trip(line_map, 40))
+    expect gist(send("a", pin("q", "d"))) == ["q no_plan"]
+    expect gist(send("a", limit("q", "ann", 60))) == ["q limited ann 60 #1", "q settled"]
+    expect gist(send("a", pin("q", "d"))) == ["q pinned d ann #2", "q #2 abcd|e", "q settled"]
+  })
+}
+
+test "a limit doesn't extend the call's time" with scenarios {
+  with_server(() => {
+    _ = send("a", line_map)
+    wait(25s)
+    expect gist(send("a", limit("q", "bo", 0))) == ["q limited bo 0 #3", "q #3 abcd|e", "q settled"]
+    wait(5s)
+    expect gist(receive("a")) == ["q time_up"]
   })
 }
 

@@ -2,7 +2,7 @@
 // by ids, and shares no code with the server.
 import random
 import ./proposal { Move, Proposal }
-import ./protocol { Pinned, Reply, Solve }
+import ./protocol { Limited, Pinned, Reply, Solve }
 import ./scenario { DistrictInput, Hours, Id, Percent, RepresentativeInput }
 import ./travel { Travel }
 import ./trips { TripLimit }
@@ -74,7 +74,7 @@ pub type Manager {
   pins: List<Pinned> = [],
   limits: List<TripLimit?>,
   latest: Proposal? = none,
-  is_forced: Bool = false,  // whether a pin has made the latest proposal obsolete
+  is_forced: Bool = false,  // whether a pin or a limit has made the latest proposal obsolete
 }
 
 pub fn Manager.new(take request: Solve) -> Manager {
@@ -88,6 +88,7 @@ pub fn Manager.read(edit self, replies: [Reply]) {
     match reply {
       :proposal(proposal) => @read_proposal(proposal)
       :pinned(pin) => @read_pin(pin)
+      :limited(limit) => @read_limit(limit)
       :done(done) => expect done.reason is not :failed and @latest?.number == done.proposals
       :error(refusal) => expect refusal.code is :bad_pin | :no_plan | :unknown_call
       :started(_) | :settled(_) => {}
@@ -102,6 +103,16 @@ fn Manager.read_pin(edit self, pin: Pinned) {
   @is_forced = owner_in(latest, pin.district) != pin.representative
   expect pin.proposal == latest.number + if @is_forced { 1 } else { 0 }
   @pins.push(pin)
+}
+
+fn Manager.read_limit(edit self, limit: Limited) {
+  latest = @latest else panic("a limit comes after proposal 1")
+  for at, person in @request.representatives {
+    if person.id == limit.representative { @limits[at] = limit.max_trip }
+  }
+
+  @is_forced = not @is_within_limits(latest)
+  expect limit.proposal == latest.number + if @is_forced { 1 } else { 0 }
 }
 
 fn Manager.read_proposal(edit self, proposal: Proposal) {

@@ -5,13 +5,14 @@ import ./proposal { Proposal }
 import ./scenario { DistrictInput, Id, Percent, RepresentativeInput }
 import ./trips { TripLimit }
 
-pub type Request = solve(Solve) | pin(Pin) | stop(CallName)
+pub type Request = solve(Solve) | pin(Pin) | limit(Limit) | stop(CallName)
 pub Request is Json { tag = :member("type") }
 
 pub spec fn Request.call_name(self) -> Id {
   match self {
     :solve(request) => request.call
     :pin(request) => request.call
+    :limit(request) => request.call
     :stop(request) => request.call
   }
 }
@@ -32,10 +33,13 @@ pub data Solve {
 // With no representative, the district is pinned to today's owner.
 pub data Pin { call: Id, district: Id, representative: Id? = none }
 
+pub data Limit { call: Id, representative: Id, max_trip: TripLimit }
+
 pub type Reply =
   | started(CallName)
   | proposal(Proposal)
   | pinned(Pinned)
+  | limited(Limited)
   | settled(CallName)
   | done(Done)
   | error(Refusal)
@@ -48,6 +52,11 @@ pub type Ending = time_up | stopped | failed
 
 // `proposal` is the number of the proposal that now stands. If it's a new one, it's sent next.
 pub data Pinned { call: Id, district: Id, representative: Id, proposal: Int }
+pub data Limited { call: Id, representative: Id, max_trip: TripLimit, proposal: Int }
+
+pub spec fn Limited.replaces(self, earlier: Limited) -> Bool {
+  @call == earlier.call and @representative == earlier.representative
+}
 
 // A refusal that names no call is about the whole connection, and is the last thing sent on it.
 pub data Refusal { call: Id? = none, code: Code, message: Text }
@@ -56,6 +65,7 @@ pub type Code =
   | bad_request
   | bad_scenario
   | bad_pin
+  | bad_limit
   | no_plan
   | call_in_use
   | unknown_call

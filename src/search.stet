@@ -37,7 +37,7 @@ pub fn Search.respect_pin(edit self, district: Size, person: Size) {
   if @pass is some(pass) and pass.owners[district] != person { @pass = none }
 }
 
-// Begins again with quick passes, for when the best plan has been replaced.
+// Begins again with quick passes, for when the best plan or a limit has been replaced.
 pub fn Search.start_over(edit self) { self = Search { rng: @rng } }
 
 // Runs one round, and returns owners that score better than `best`, if it comes across any.

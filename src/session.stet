@@ -9,7 +9,9 @@ import server/listener
 import ./call { Call, PinError }
 import ./plan { obeys_rules_today }
 import ./proposal { Proposal, gives_each_district_to_its_owner }
-import ./protocol { CallName, Code, Done, Ending, Pin, Pinned, Refusal, Reply, Request, Solve }
+import ./protocol {
+  CallName, Code, Done, Ending, Limit, Limited, Pin, Pinned, Refusal, Reply, Request, Solve,
+}
 import ./scenario { Id, InvalidScenario, Scenario }
 import ./trips
 import ./valid_input { is_valid_today, is_within_limits_today }
@@ -31,7 +33,9 @@ pub type Session { calls: List<OpenCall> = [] }  // in the order of their turns 
 pub fn Session.new() -> Session { Session {} }
 
 pub fn Session.answer(edit self, line: [u8]) -> List<Reply> {
-  claim if succeeds { @stands_behind(result) and @keeps_pins(old self, result) }
+  claim if succeeds {
+    @stands_behind(result) and @keeps_pins(old self, result) and @keeps_limits(old self, result)
+  }
 
   // Long work goes through `contain`, so a panic or a limit there can't end the connection.
   claim never uses tasks except [contain, config.has_memory_for_growth]
@@ -66,6 +70,15 @@ pub fn Session.answer(edit self, line: [u8]) -> List<Reply> {
     }
   }
 
+  // So is a limit.
+  claim if succeeds and protocol.parse(line) returns :limit(limit) {
+    if result is [:error(refusal)] {
+      refusal.code is :failed or not (old self).must_accept_limit(limit)
+    } else {
+      (old self).is_limit_acknowledged(limit, result)
+    }
+  }
+
   @carry_out(read_request(line)) catch Refusal(refusal) { [:error(refusal)] }
 }
 
@@ -79,6 +92,7 @@ fn Session.carry_out(edit self, request: Request) -> List<Reply> {
   match request {
     :solve(solve) => @solve(solve)
     :pin(pin) => @pin(pin)
+    :limit(limit) => @limit(limit)
     :stop(stop) => [@end(@position(stop.call), :stopped)]
   }
 }
@@ -91,7 +105,9 @@ fn Session.solve(edit self, request: Solve) -> List<Reply> {
 
   claim if succeeds { not (old self).has(request.call) and @works_on(request) }
   claim if succeeds {
-    result is [:started(_), :proposal(_)] and @keeps_pins(old self, result)
+    result is [:started(_), :proposal(_)]
+      and @keeps_pins(old self, result)
+      and @keeps_limits(old self, result)
   }
 
   claim if needs_no_mending(request) {
@@ -166,7 +182,9 @@ fn Session.pin(edit self, request: Pin) -> List<Reply> {
   }
 
   claim if succeeds {
-    (old self).is_acknowledged(request, result) and @keeps_pins(old self, result)
+    (old self).is_acknowledged(request, result)
+      and @keeps_pins(old self, result)
+      and @keeps_limits(old self, result)
   }
 
   claim if fails Refusal(refusal) {
@@ -215,11 +233,60 @@ table explain(error: PinError) -> (Code, Str) {
   :no_plan           => (:no_plan, "no plan was found that keeps the other pins, the limits and the allowance")
 }
 
+fn Session.limit(edit self, request: Limit) -> List<Reply> {
+  claim if fails { identical(self, old self) }
+  claim if succeeds {
+    @keeps_others(old self, request.call) and @keeps_terms(old self) and @stands_behind(result)
+  }
+
+  claim if succeeds {
+    (old self).is_limit_acknowledged(request, result)
+      and @keeps_pins(old self, result)
+      and @keeps_limits(old self, result)
+  }
+
+  claim if fails Refusal(refusal) {
+    refusal.code is :failed or not (old self).must_accept_limit(request)
+  }
+
+  Limit { call: id, representative, max_trip } = request
+  position = @position(id)
+  before = @calls[position].call
+  person = before.scenario.representative_positions.get(representative) else fail Refusal {
+    call: id,
+    code: :bad_limit,
+    message: "unknown representative {representative}",
+  }
+
+  call = contain(() => {
+    var after = before
+    after.limit(person, max_trip) catch _ {
+      reason = "no plan was found that also keeps the other limits, the pins and the allowance"
+      fail Refusal {
+        call: id,
+        code: :no_plan,
+        message: "can't limit {representative} to {max_trip}: {reason}",
+      }
+    }
+
+    after
+  }) else fail fault(id)
+
+  var replies: List<Reply> = [
+    :limited(Limited { call: id, representative, max_trip, proposal: call.proposal_count }),
+  ]
+  if call.proposal_count > before.proposal_count { replies.push(:proposal(call.proposal())) }
+  @calls[position].call = call
+  replies
+}
+
 // Gives the next call a round of its search.
 pub fn Session.search(edit self) -> List<Reply> {
   claim never uses tasks except [contain, config.has_memory_for_growth]
   claim if succeeds { @keeps_terms(old self) }
-  claim if succeeds { @stands_behind(result) and @keeps_pins(old self, result) }
+  claim if succeeds {
+    @stands_behind(result) and @keeps_pins(old self, result) and @keeps_limits(old self, result)
+  }
 
   // A round touches only one call.
   claim if succeeds and not (old @calls).is_empty() {
@@ -267,7 +334,7 @@ pub fn Session.expire(edit self) -> List<Reply> {
   }
 
   claim every reply in result { reply is :done(_) }
-  claim @stands_behind(result) and @keeps_pins(old self, result)
+  claim @stands_behind(result) and @keeps_pins(old self, result) and @keeps_limits(old self, result)
 
   now = Clock.monotonic()
   var replies = List<Reply>()

@@ -35,7 +35,12 @@ fn count_until_a_repeat(seed: Int) -> Int {
 }
 
 type Name = q | r
-type Step = search | pin(call: Name, district: u8, person: u8?) | restart(call: Name, seed: u16)
+
+type Step =
+  | search
+  | pin(call: Name, district: u8, person: u8?)
+  | limit(call: Name, person: u8, max_trip: u8)
+  | restart(call: Name, seed: u16)
 
 fn solve_line(manager: Manager) -> Text { json.encode(Request.solve(manager.request)) }
 
@@ -67,6 +72,12 @@ fn run_two_calls(seed: Int, steps: [Step]) {
         )
         ask(edit together, edit alone[at], edit managers[at], line)
       }
+      :limit(name, person, max_trip) => {
+        at = Int(name)
+        request = managers[at].request
+        line = client.limit(request.call, "r{person % request.representatives.size}", max_trip % 16)
+        ask(edit together, edit alone[at], edit managers[at], line)
+      }
       :restart(name, new_seed) => {
         at = Int(name)
         ask(edit together, edit alone[at], edit managers[at], client.stop(name.name))
@@ -90,13 +101,16 @@ test "a manager can check every reply, and sees nothing of the other call" (
   run_two_calls(seed, steps)
 }
 
-test "each proposal beats the last, with pins between the rounds" {
-  seed = each(0..150)
+test "each proposal beats the last, with pins and limits between the rounds" {
+  seed = each(0..300)
   var rng = random.new(seed), steps = List<Step>()
   for _ in 0..6 {
     steps.extend([Step.search, :search, :search])
     person = if rng.chance(0.5) { u8.of(rng.below(4)) } else { none }
     steps.push(:pin(Name.all[rng.below(2)], u8(rng.below(12)), person))
+    if seed >= 150 {
+      steps.push(:limit(Name.all[rng.below(2)], u8(rng.below(4)), u8(rng.below(12))))
+    }
   }
 
   run_two_calls(seed, steps)

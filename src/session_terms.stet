@@ -48,6 +48,7 @@ pub spec fn Session.stands_behind(self, replies: [Reply]) -> Bool {
     match reply {
       :proposal(proposal) => any open in @calls { open.call.is_shown_by(proposal) }
       :pinned(pin) => @holds(pin)
+      :limited(limit) => @holds_limit(limit)
       :done(done) => not @has(done.call)
       :started(_) | :settled(_) | :error(_) => true
     }
@@ -57,6 +58,23 @@ pub spec fn Session.stands_behind(self, replies: [Reply]) -> Bool {
 pub spec fn Session.holds(self, pin: Pinned) -> Bool {
   any open in @calls {
     open.call.id == pin.call and open.call.has_pin(pin.district, pin.representative)
+  }
+}
+
+pub spec fn Session.holds_limit(self, limit: Limited) -> Bool {
+  any open in @calls {
+    open.call.id == limit.call and open.call.has_limit(limit.representative, limit.max_trip)
+  }
+}
+
+// Whether the replies account for every limit that's gone. One goes only with its call's `done`, or
+// with the acknowledgment of the limit that replaces it.
+pub spec fn Session.keeps_limits(self, before: Session, replies: [Reply]) -> Bool {
+  every limit: Limited {
+    not before.holds_limit(limit)
+      or @holds_limit(limit)
+      or (replies is [:limited(next), ..] and next.replaces(limit))
+      or any reply in replies { reply is :done(done) and done.call == limit.call }
   }
 }
 
@@ -83,11 +101,16 @@ spec fn acknowledges(call: Call, request: Pin, replies: [Reply]) -> Bool {
     and (request.representative else call.scenario.value.owner_id(request.district))
       == pin.representative
     and (pin.proposal == call.proposal_count) == call.latest_gives(pin.district, pin.representative)
-    and if replies is [_, :proposal(next)] {
-      next.call == request.call and next.number == pin.proposal == call.proposal_count + 1
-    } else {
-      replies.size == 1 and pin.proposal == call.proposal_count
-    }
+    and names_what_stands(call, pin.proposal, replies)
+}
+
+// Whether an acknowledgment's number is that of the latest proposal, or of a new one that follows.
+spec fn names_what_stands(call: Call, number: Int, replies: [Reply]) -> Bool {
+  if replies is [_, :proposal(next)] {
+    next.call == call.id and next.number == number == call.proposal_count + 1
+  } else {
+    replies.size == 1 and number == call.proposal_count
+  }
 }
 
 spec fn Session.is_acknowledged(self, request: Pin, replies: [Reply]) -> Bool {
@@ -106,6 +129,34 @@ spec fn Session.must_accept(self, request: Pin) -> Bool {
       and open.call.has_only_todays_pins()
       and scenario.owner_id(request.district) is some(owner)
       and (request.representative is none or request.representative == owner)
+  }
+}
+
+// Whether the replies acknowledge just this limit, and give the number of the proposal that stands.
+// That's a new one just when this person's longest trip in the latest is over the limit.
+spec fn Session.is_limit_acknowledged(self, request: Limit, replies: [Reply]) -> Bool {
+  replies is [:limited(limit), ..]
+    and limit.call == request.call
+    and limit.representative == request.representative
+    and limit.max_trip == request.max_trip
+    and any open in @calls {
+      call = open.call
+      call.id == request.call
+        and call.scenario.representative_positions.get(request.representative) is some(at)
+        and (limit.proposal == call.proposal_count)
+          == (call.latest.farthest[at].trip <= request.max_trip)
+        and names_what_stands(call, limit.proposal, replies)
+    }
+}
+
+// Whether today's territories obey the rules and the new limits, and each pin is to today's owner.
+spec fn Session.must_accept_limit(self, request: Limit) -> Bool {
+  any open in @calls {
+    call = open.call
+    call.id == request.call
+      and call.scenario.representative_positions.get(request.representative) is some(at)
+      and obeys_rules_today(call.scenario.value, call.limits.with_item_at(at, request.max_trip))
+      and call.has_only_todays_pins()
   }
 }
 
