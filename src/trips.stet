@@ -67,15 +67,22 @@ pub data Visit { district: Size, trip: Int }
 
 pub fn is_sooner(first: Visit, second: Visit) -> Bool { first.trip < second.trip }
 
-// Returns each district's trip, by Dijkstra's algorithm. It's none for a district that's cut off.
+// Returns each district's trip. It's none for a district that's cut off.
 pub fn measure(scenario: Scenario, owners: [Size]) -> List<Int?> {
-  var trips = List<Int?>.filled(owners.size, none), queue = Heap<Visit>()
+  // Taking one territory at a time keeps the queue short, and its districts in the cache.
+  var trips = List<Int?>.filled(owners.size, none)
   for position, person in scenario.representatives {
-    if owners[person.home] != position { continue }
-    trips[person.home] = 0
-    queue.push(Visit { district: person.home, trip: 0 }, is_sooner)
+    if owners[person.home] == position { measure_from(scenario, owners, person.home, edit trips) }
   }
 
+  trips
+}
+
+// This is Dijkstra's algorithm.
+fn measure_from(scenario: Scenario, owners: [Size], home: Size, edit trips: List<Int?>) {
+  var queue = Heap<Visit>()
+  trips[home] = 0
+  queue.push(Visit { district: home, trip: 0 }, is_sooner)
   while queue.pop(is_sooner) is some(visit) {
     if trips[visit.district] != visit.trip { continue }
     from = scenario.districts[visit.district]
@@ -87,8 +94,6 @@ pub fn measure(scenario: Scenario, owners: [Size]) -> List<Int?> {
       queue.push(Visit { district: next, trip }, is_sooner)
     }
   }
-
-  trips
 }
 
 // The territories have to be connected.
