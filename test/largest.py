@@ -1,6 +1,8 @@
 #!/usr/bin/env python3
 """Runs the built server on real sockets, and checks every proposal against the spec's rules."""
+import heapq
 import json
+import math
 import os
 import random
 import socket
@@ -9,6 +11,7 @@ import subprocess
 import time
 from concurrent.futures import ThreadPoolExecutor
 from contextlib import contextmanager
+from itertools import repeat
 
 PORT = int(os.environ["PORT"])
 
@@ -67,6 +70,13 @@ def make_scenario(neighbors, people, share_allowed, id_size=1, seed=1):
     }
 
 
+def with_travel(scenario, longest):
+    rng = random.Random(1)
+    for district in scenario["districts"]:
+        district["travel"] = [rng.randint(1, longest) for _ in district["neighbors"]]
+    return scenario
+
+
 def make_drawn_scenario(borders, owners, homes, allowance):
     """Makes a scenario from pairs of neighbors. Each district has one hour and one account."""
     districts = [
@@ -97,10 +107,14 @@ class Call:
     def __init__(self, scenario):
         self.scenario = scenario
         self.districts = {d["id"]: d for d in scenario["districts"]}
-        self.neighbors = {d["id"]: set(d["neighbors"]) for d in scenario["districts"]}
-        for district in scenario["districts"]:
-            for other in district["neighbors"]:
-                self.neighbors[other].add(district["id"])
+        self.borders = {name: {} for name in self.districts}
+        for name, district in self.districts.items():
+            for other, travel in zip(district["neighbors"], district.get("travel", repeat(1))):
+                self.borders[name][other] = self.borders[other][name] = travel
+        self.limits = {
+            person["id"]: person.get("max_trip", scenario.get("max_trip", math.inf))
+            for person in scenario["representatives"]
+        }
         self.pins = {}
         self.latest = None
         self.socket = connect()
@@ -129,15 +143,40 @@ class Call:
             assert reply["code"] in ("no_plan", "bad_pin"), reply
             return False
         self.pins[district] = representative
+        self.check_what_stands(reply)
+        return True
+
+    def limit(self, representative, max_trip):
+        self.send("limit", representative=representative, max_trip=max_trip)
+        reply = self.read_until("limited", "error")
+        if reply["type"] == "error":
+            assert reply["code"] == "no_plan", reply
+            return False
+        self.limits[representative] = max_trip
+        self.check_what_stands(reply)
+        return True
+
+    def check_what_stands(self, reply):
         if reply["proposal"] == self.latest["number"]:
             self.check(self.latest)
         else:
             assert self.read_until("proposal")["number"] == reply["proposal"]
-        return True
 
     def stop(self):
         self.send("stop")
         assert self.read_until("done")["proposals"] == self.latest["number"]
+
+    def find_trips(self, home, owners):
+        trips, queue = {home: 0}, [(0, home)]
+        while queue:
+            trip, district = heapq.heappop(queue)
+            if trip > trips[district]:
+                continue
+            for other, travel in self.borders[district].items():
+                if owners[other] == owners[home] and trip + travel < trips.get(other, math.inf):
+                    trips[other] = trip + travel
+                    heapq.heappush(queue, (trip + travel, other))
+        return trips
 
     def check(self, proposal):
         territories = proposal["territories"]
@@ -148,14 +187,11 @@ class Call:
 
         for territory, person in zip(territories, self.scenario["representatives"], strict=True):
             assert territory["representative"] == person["id"]
-            unreached = set(territory["districts"])
-            assert territory["hours"] == sum(self.districts[d]["hours"] for d in unreached)
-            unreached.remove(person["home"])
-            queue = [person["home"]]
-            for district in queue:
-                queue.extend(self.neighbors[district] & unreached)
-                unreached -= self.neighbors[district]
-            assert not unreached
+            trips = self.find_trips(person["home"], owners)
+            assert trips.keys() == set(territory["districts"])
+            assert territory["hours"] == sum(self.districts[d]["hours"] for d in trips)
+            assert territory["longest_trip"] == max(trips.values()) <= self.limits[person["id"]]
+            assert territory["farthest"] == max(territory["districts"], key=trips.get)
 
         moves = [
             {"district": name, "from": d["owner"], "to": owners[name], "accounts": d["accounts"]}
@@ -191,6 +227,35 @@ def test_longest_chain():
     undo_moves(make_scenario(grid(50_000, 1), 2, 1), 1)
 
 
+def tighten_limit(scenario):
+    """Starts from territories that are over their limit, and lowers one during the search."""
+    call = Call(scenario)
+    assert call.first["moves"]
+    assert call.read_until("proposal")["imbalance_hours"] < call.first["imbalance_hours"]
+    busiest = max(call.first["territories"], key=lambda territory: territory["hours"])
+    assert call.limit(busiest["representative"], busiest["longest_trip"] * 9 // 10)
+    call.stop()
+
+
+def test_most_districts_under_a_limit():
+    scenario = with_travel(make_scenario(grid(250, 200), 1000, 0.1), 100)
+    tighten_limit(scenario | {"max_trip": 560})
+
+
+def test_most_neighbors_under_a_limit():
+    scenario = with_travel(make_scenario(hubs(50_000, 20), 10, 0.5), 10_000)
+    tighten_limit(scenario | {"max_trip": 4_700})
+
+
+def test_longest_trip():
+    count = 50_000
+    borders = [(at, at + 1) for at in range(count - 1)]
+    scenario = make_drawn_scenario(borders, [0] * (count - 1) + [1], [0, count - 1], count)
+    for district in scenario["districts"][:-1]:
+        district["travel"] = [10_000]
+    tighten_limit(scenario | {"max_trip": 499_979_999})
+
+
 def test_pin_whose_long_corridor_is_over_the_allowance():
     scenario = make_scenario(grid(25_000, 2), 2, 0.001)
     scenario["representatives"] = [{"id": "r0", "home": "d0"}, {"id": "r1", "home": "d25000"}]
@@ -222,6 +287,31 @@ def test_evens_out_a_region():
     assert call.first["imbalance_hours"] > 0.3 * mean
     assert call.latest["imbalance_hours"] <= 0.01 * mean
     call.stop()
+
+
+def test_evens_out_thousands_of_districts_within_todays_longest_trip():
+    call = Call(make_scenario(grid(60, 50), 12, 0.2) | {"max_trip": 31})
+    assert max(territory["longest_trip"] for territory in call.first["territories"]) == 31
+    mean = statistics.mean(territory["hours"] for territory in call.first["territories"])
+    assert not call.first["moves"] and call.first["imbalance_hours"] > 0.5 * mean
+    while call.latest["imbalance_hours"] > 0.01 * mean:
+        assert call.read_until("proposal", "settled")["type"] == "proposal"
+    call.stop()
+
+
+def test_many_managers_change_limits_and_pin_at_random():
+    def manage(seed):
+        rng = random.Random(seed)
+        call = Call(with_travel(make_scenario(grid(20, 20), 6, 0.5, seed=seed), 9))
+        accepted = []
+        for _ in range(20):
+            accepted.append(call.limit(f"r{rng.randrange(6)}", rng.randrange(20, 120)))
+            call.pin(f"d{rng.randrange(400)}", f"r{rng.randrange(6)}")
+        assert any(accepted)
+        call.stop()
+
+    with ThreadPoolExecutor(10) as pool:
+        list(pool.map(manage, range(10)))
 
 
 def test_many_managers_pin_at_random():
