@@ -158,10 +158,18 @@ pub fn Call.limit(edit self, person: Size, max_trip: TripLimit) {
     succeeds
   }
 
+  spec forgotten = @replaced.size - @earlier.size
+  prove every at, past in @replaced {
+    if at == 0 { past == @earlier[0] } else if at > forgotten { past == @earlier[at - forgotten] }
+  }
+
   var limits = @limits
   limits[person] = max_trip
+  proof trips.farthest_decide(@scenario.value, limits, @latest.owners, @latest.farthest)
   if not @latest.value.is_within(limits) {
     replacement = @plan_for(@pins, limits) else fail NoPlan {}
+    proof trips.farthest_decide(@scenario.value, limits, replacement.owners, replacement.farthest)
+    proof trips.farthest_decide(@scenario.value, @limits, replacement.owners, replacement.farthest)
     @propose(replacement)
   }
 
@@ -204,6 +212,12 @@ fn Call.plan_for(self, pins: [Size?], limits: [TripLimit?]) -> Frozen<Plan>? {
 
   claim if obeys_rules_today(@scenario.value, limits) {
     result is not none or not honors(pins, @scenario.value.todays_owners())
+  }
+
+  prove every past in @earlier {
+    keeps_limits(@scenario.value, limits, past.owners) == trips.are_allowed(limits, past.farthest)
+  } by {
+    trips.farthest_decide(@scenario.value, limits, past.owners, past.farthest)
   }
 
   var candidates =

@@ -135,11 +135,14 @@ pub fn check(
   workloads = add_up_workloads(scenario, owners)
   districts_moved = count_districts_moved(scenario, owners)
   farthest = trips.find_farthest(scenario, owners)
+  proof trips.farthest_decide(scenario, limits, owners, farthest)
   checked = Plan { owners, workloads, farthest, accounts_moved, districts_moved }
   if checked.is_within(limits) { checked } else { none }
 }
 
 pub fn Plan.is_within(self, limits: [TripLimit?]) -> Bool {
+  claim result == trips.are_allowed(limits, @farthest)
+
   if limits.size != @farthest.size { return false }
   for person, farthest in @farthest {
     if not trips.allows(limits[person], farthest.trip) { return false }

@@ -249,35 +249,52 @@ fn Session.limit(edit self, request: Limit) -> List<Reply> {
     refusal.code is :failed or not (old self).must_accept_limit(request)
   }
 
-  Limit { call: id, representative, max_trip } = request
-  position = @position(id)
+  position = @position(request.call)
   before = @calls[position].call
-  person = before.scenario.representative_positions.get(representative) else fail Refusal {
-    call: id,
+  id = request.representative
+  person = before.scenario.representative_positions.get(id) else fail Refusal {
+    call: request.call,
     code: :bad_limit,
-    message: "unknown representative {representative}",
+    message: "unknown representative {id}",
   }
 
-  call = contain(() => {
-    var after = before
-    after.limit(person, max_trip) catch _ {
-      reason = "no plan was found that also keeps the other limits, the pins and the allowance"
-      fail Refusal {
-        call: id,
-        code: :no_plan,
-        message: "can't limit {representative} to {max_trip}: {reason}",
-      }
-    }
-
-    after
-  }) else fail fault(id)
+  call = contain(() => with_limit(before, person, request)) else fail fault(request.call)
 
   var replies: List<Reply> = [
-    :limited(Limited { call: id, representative, max_trip, proposal: call.proposal_count }),
+    :limited(Limited {
+      call: call.id,
+      representative: id,
+      max_trip: request.max_trip,
+      proposal: call.proposal_count,
+    }),
   ]
   if call.proposal_count > before.proposal_count { replies.push(:proposal(call.proposal())) }
   @calls[position].call = call
+  proof has_no_new_pins(self, old self)
+  proof has_no_new_pins(old self, self)
   replies
+}
+
+fn with_limit(before: Call, person: Size, request: Limit) -> Call {
+  claim if succeeds {
+    is_forced = before.latest.farthest[person].trip > request.max_trip
+    result.proposal_count == before.proposal_count + if is_forced { 1 } else { 0 }
+  }
+
+  var after = before
+  after.limit(person, request.max_trip) catch _ {
+    fail Refusal {
+      call: request.call,
+      code: :no_plan,
+      message: "can't limit {request.representative} to {request.max_trip}: "
+        + "no plan was found that also keeps the other limits, the pins and the allowance",
+    }
+  }
+
+  proof trips.farthest_decide(
+    before.scenario.value, after.limits, before.latest.owners, before.latest.farthest,
+  )
+  after
 }
 
 // Gives the next call a round of its search.
@@ -313,7 +330,10 @@ pub fn Session.search(edit self) -> List<Reply> {
 
 fn after_a_round(before: Call) -> Call? {
   claim if succeeds and result is some(call) {
-    call.id == before.id and call.pins == before.pins and identical(call.scenario, before.scenario)
+    call.id == before.id
+      and call.pins == before.pins
+      and call.limits == before.limits
+      and identical(call.scenario, before.scenario)
   }
 
   contain(() => {

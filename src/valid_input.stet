@@ -3,7 +3,7 @@
 import ./plan { can_reach, obeys_rules_today }
 import ./scenario { DistrictInput, Id, RepresentativeInput, Scenario, lists }
 import ./travel { has_times, is_given, takes }
-import ./trips { TripLimit }
+import ./trips { TripLimit, is_within }
 
 // The scenario is within README.md's limits, no id is repeated or unknown, and no travel is
 // missing.
@@ -149,6 +149,39 @@ pub proof fn stays_valid(
     }
   } by {
     way_home_is_kept(scenario, districts, people, at, steps)
+  }
+
+  prove every at in 0..districts.size {
+    every time: Int {
+      if is_near_home(districts, people, at, time) { is_within(scenario, owners, at, time) }
+    }
+  } by {
+    trip_is_kept(scenario, districts, people, at, time)
+  }
+}
+
+proof fn trip_is_kept(
+  scenario: Scenario,
+  districts: [DistrictInput],
+  people: [RepresentativeInput],
+  at: Size,
+  time: Int,
+) {
+  require scenario.is_as_sent(districts, people), at < districts.size
+
+  owners = scenario.districts.map(district => district.owner)
+  claim if is_near_home(districts, people, at, time) { is_within(scenario, owners, at, time) }
+
+  decreases time
+
+  prove every next in 0..districts.size {
+    every crossing in 1..=time {
+      if is_near_home(districts, people, next, time - crossing) {
+        is_within(scenario, owners, next, time - crossing)
+      }
+    }
+  } by {
+    trip_is_kept(scenario, districts, people, next, time - crossing)
   }
 }
 
