@@ -273,5 +273,16 @@ pub fn Call.proposal(self) -> Proposal {
   claim if @latest.value.is_todays(@scenario.value) { result.moves.is_empty() }
   claim result.accounts_moved <= @scenario.max_accounts_moved
 
+  // Nobody has to travel further than the proposal shows, and it shows nobody over their limit.
+  claim every district, owner in @latest.owners {
+    any trip in 0..=result.territories[owner].longest_trip {
+      trips.is_within(@scenario.value, @latest.owners, district, trip)
+    }
+  }
+
+  claim every person, limit in @limits {
+    if limit is some(most) { result.territories[person].longest_trip <= most }
+  }
+
   proposal.describe(@id, @proposal_count, @scenario.value, @latest.value)
 }

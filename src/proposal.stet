@@ -83,6 +83,13 @@ pub spec fn Proposal.gives(self, district: Id, representative: Id) -> Bool {
     }
 }
 
+// Whether the longest trip that's shown for this representative is within a limit.
+pub spec fn Proposal.keeps_limit(self, representative: Id, max_trip: Int) -> Bool {
+  every territory in @territories {
+    territory.representative != representative or territory.longest_trip <= max_trip
+  }
+}
+
 // Each district has exactly one representative, by the ids that a manager reads.
 pub proof fn gives_each_district_to_its_owner(proposal: Proposal, scenario: Scenario, plan: Plan) {
   claim if proposal.shows(scenario, plan) and plan.is_valid(scenario) {

@@ -201,6 +201,19 @@ pub proof fn proposals_honor_pins(session: Session, replies: [Reply]) {
   }
 }
 
+pub proof fn proposals_keep_limits(session: Session, replies: [Reply]) {
+  require session.stands_behind(replies)
+  claim every reply in replies {
+    every limit: Limited {
+      if reply is :proposal(proposal)
+          and limit.call == proposal.call
+          and session.holds_limit(limit) {
+        proposal.keeps_limit(limit.representative, limit.max_trip)
+      }
+    }
+  }
+}
+
 proof fn has_no_new_pins(session: Session, other: Session) {
   require every open in session.calls {
     any was in other.calls {

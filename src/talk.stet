@@ -20,7 +20,7 @@ pub const options: listener.Options = listener.Options {
 }
 
 pub fn handle_connection(edit connection: listener.Connection) {
-  // Every reply goes through one Writer, whose rule about pins thus covers the whole connection.
+  // Every reply goes through one Writer, whose rules thus cover the whole connection.
   claim Writer.new.calls.size <= 1
   claim never uses network.io except [
     Writer.write,
