@@ -29,10 +29,15 @@ pub fn bring_within_limits(
     missed = widest.map(each => each.district).filter(district => arrivals[district] is none)
     if missed.is_empty() { return arrivals.filter_map(arrival => arrival?.person) }
 
-    closed = missed.filter(district => may_open[district] and not is_open[district])
-    for district in if closed.is_empty() { ways_to(missed, widest) } else { closed } {
-      is_open[district] = may_open[district]
+    // Open the districts that were missed, or if they're open already, the ways to them. That may
+    // not be enough, since a tie can go to someone who can't carry on through a fixed district.
+    var next = missed.filter(at => may_open[at] and not is_open[at])
+    if next.is_empty() {
+      next = ways_to(missed, widest).filter(at => may_open[at] and not is_open[at])
     }
+
+    if next.is_empty() { break }
+    for district in next { is_open[district] = true }
   }
 
   widest.map(arrival => arrival.person)
