@@ -175,6 +175,13 @@ test "a refusal names a district that's too far today, its trip and its limit" w
       expect gist(lines) == ["q no_plan"]
       expect lines[0].contains("the trip to district d is 60, over the limit of {max_trip},")
     }
+
+    tied = with_max_trip(loop_map.replace("[10,30]", "[10,20]"), 5)
+    expect send("a", tied)[0].contains("the trip to district c is 20, over the limit of 5,")
+
+    // Bo's b has no way home, and nor have Ann's c and d, so none of them has a trip.
+    cut_off = line_map.replace(`[20],"hours":10,"owner":"ann"`, `[20],"hours":10,"owner":"bo"`)
+    expect send("a", with_max_trip(cut_off, 5))[0].contains("within the allowance and the limits")
   })
 }
 

@@ -168,8 +168,12 @@ fn start_call(request: Solve) -> Call {
 }
 
 fn explain_no_start(scenario: Scenario) -> Text {
-  overrun = trips.worst_overrun(scenario, scenario.starting_limits(), scenario.todays_owners())
-    else return "no way was found to connect today's territories to their homes within the allowance"
+  limits = scenario.starting_limits()
+  overrun = trips.worst_overrun(scenario, limits, scenario.todays_owners()) else {
+    return "no way was found to connect today's territories to their homes within the allowance"
+      + if trips.is_anyone_limited(limits) { " and the limits" } else { "" }
+  }
+
   id = scenario.districts[overrun.district].id
   "the trip to district {id} is {overrun.trip}, over the limit of {overrun.limit}, "
     + "and no way was found to mend today's territories within the allowance"
