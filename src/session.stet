@@ -129,7 +129,7 @@ fn Session.solve(edit self, request: Solve) -> List<Reply> {
     fail Refusal { call: id, code: :busy, message: "the server is short of memory" }
   }
 
-  call = contain(() => start_call(request)) else fail fault(id)
+  call = start_contained(request)
   replies: List<Reply> = [:started(CallName { call: id }), :proposal(call.proposal())]
   @calls.push(OpenCall {
     call,
@@ -139,15 +139,17 @@ fn Session.solve(edit self, request: Solve) -> List<Reply> {
   replies
 }
 
-fn start_call(request: Solve) -> Call {
-  claim if succeeds { is_call_for(result, request) and result.proposal_count == 1 }
-  claim if succeeds {
-    every pin in result.pins { pin is none }
-  }
+// These claims spare the proof of `solve` from looking inside `contain`.
+fn start_contained(request: Solve) -> Call {
+  claim if succeeds { is_start_of(result, request) }
+  claim if needs_no_mending(request) and fails Refusal(refusal) { refusal.code is :failed }
 
-  claim if needs_no_mending(request) {
-    succeeds and result.latest.value.is_todays(result.scenario.value)
-  }
+  contain(() => start_call(request)) else fail fault(request.call)
+}
+
+fn start_call(request: Solve) -> Call {
+  claim if succeeds { is_start_of(result, request) }
+  claim if needs_no_mending(request) { succeeds }
 
   scenario = Scenario(
     request.districts, request.representatives, request.max_accounts_moved,

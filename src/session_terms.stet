@@ -37,6 +37,13 @@ pub spec fn is_call_for(call: Call, request: Solve) -> Bool {
     and call.limits == call.scenario.value.starting_limits()
 }
 
+spec fn is_start_of(call: Call, request: Solve) -> Bool {
+  is_call_for(call, request)
+    and call.proposal_count == 1
+    and every pin in call.pins { pin is none }
+    and if needs_no_mending(request) { call.latest.value.is_todays(call.scenario.value) }
+}
+
 spec fn needs_no_mending(request: Solve) -> Bool {
   is_valid_today(request.districts, request.representatives)
     and is_within_limits_today(request.districts, request.representatives, request.max_trip)

@@ -292,6 +292,12 @@ pub data Overrun { district: Size, trip: Int, limit: TripLimit }
 
 // Returns the district that's furthest over its owner's limit, if any is.
 pub fn worst_overrun(scenario: Scenario, limits: [TripLimit?], owners: [Size]) -> Overrun? {
+  claim if result is some(found) {
+    is_trip(scenario, owners, found.district, found.trip)
+      and limits[owners[found.district]] == found.limit
+      and found.trip > found.limit
+  }
+
   var overruns = List<Overrun>()
   for district, found in measure(scenario, owners) {
     if found is some(trip) and limits[owners[district]] is some(limit) and trip > limit {
