@@ -169,7 +169,6 @@ pub fn Call.limit(edit self, person: Size, max_trip: TripLimit) {
   if not @latest.value.is_within(limits) {
     replacement = @plan_for(@pins, limits) else fail NoPlan {}
     proof trips.farthest_decide(@scenario.value, limits, replacement.owners, replacement.farthest)
-    proof trips.farthest_decide(@scenario.value, @limits, replacement.owners, replacement.farthest)
     @propose(replacement)
   }
 

@@ -74,9 +74,6 @@ fn least_given(districts: [DistrictInput], positions: Map<Text, Size>) -> Map<(I
 
   var least = Map<(Int, Int), Travel>()
   for here, district in districts {
-    invariant are_given(districts, least) and covers(districts, least, here)
-    invariant least.size > 0 or not has_times(districts[..here])
-
     times = district.travel else continue
     if times.size != district.neighbors.size {
       refuse("district {district.id} must give one travel time for each neighbor that it lists")

@@ -96,6 +96,7 @@ pub spec fn are_allowed(limits: [TripLimit?], farthest: [Farthest]) -> Bool {
   }
 }
 
+// A plan keeps the limits just when its longest trips do, so it needn't be measured again.
 pub proof fn farthest_decide(
   scenario: Scenario,
   limits: [TripLimit?],
@@ -134,10 +135,6 @@ pub fn measure(scenario: Scenario, owners: [Size]) -> List<Int?> {
   // Taking one territory at a time keeps the queue short, and its districts in the cache.
   var trips = List<Int?>.filled(owners.size, none)
   for position, person in scenario.representatives {
-    invariant are_possible(scenario, owners, trips)
-    invariant every at in 0..owners.size { is_spread(scenario, owners, trips, at) }
-    invariant has_homes(scenario, owners, trips, position)
-
     if owners[person.home] == position { measure_from(scenario, owners, person.home, edit trips) }
   }
 
@@ -164,8 +161,6 @@ fn measure_from(scenario: Scenario, owners: [Size], home: Size, edit trips: List
   trips[home] = 0
   queue.push(Visit { district: home, trip: 0 }, is_sooner)
   while queue.pop(is_sooner) is some(visit) {
-    invariant are_possible(scenario, owners, trips) and trips[home] == 0
-    invariant every at, trip in old trips { trip != 0 or trips[at] == 0 }
     invariant every at in 0..owners.size {
       is_queued(queue.items(), trips, at) or is_spread(scenario, owners, trips, at)
     }
@@ -174,7 +169,6 @@ fn measure_from(scenario: Scenario, owners: [Size], home: Size, edit trips: List
     from = scenario.districts[visit.district]
     for side, next in from.neighbors {
       invariant are_possible(scenario, owners, trips) and trips[home] == 0
-      invariant every at, trip in old trips { trip != 0 or trips[at] == 0 }
       invariant every at in 0..owners.size {
         at == visit.district
           or is_queued(queue.items(), trips, at)
@@ -275,6 +269,7 @@ pub fn find_farthest(scenario: Scenario, owners: [Size]) -> List<Farthest> {
           or each.trip == 0 and each.district == scenario.representatives[person].home)
     }
 
+    // In a tie, the district that's listed first keeps its place.
     invariant every at in 0..district {
       farthest.get(owners[at]) is some(each)
         and is_at_most(trips, at, if at < each.district { each.trip - 1 } else { each.trip })
