@@ -28,6 +28,7 @@ None.
 - For any other pin or limit, and for mending today's territories, the server makes a quick attempt. So `no_plan` doesn't mean that no plan exists, which is acceptable.
 - If today's territories obey the rules and keep the limits that would then hold, and every pin is to today's owner, no pin or limit is refused. That's so even if they broke an earlier limit.
 - Any accepted limit wakes a settled search, and so does a pin that forces a new proposal. Neither extends the call's time.
+- With no pins and an allowance that covers every account, limits are refused only if no plan keeps them.
 - With no limit, `travel` changes the trips that are shown, and not the plans.
 - If the server hits a bug in one call, that call ends as `failed`, or that request is refused, and the connection's other calls carry on.
 - Anyone who can reach the port may call. Nothing is saved, and a connection sees only its own calls.
