@@ -1,7 +1,7 @@
 # Notes
 
 ## Open questions
-None.
+- Should a restore be able to lift a pin or a limit? The ticket lets a manager ask for any remembered proposal, but one from before a pin or a limit may break it. Rules 4 and 7 forbid proposing that, and rule 10 forbids mending it, so for now it's refused as `bad_restore`.
 
 ## Rules that must always hold
 1. In every proposal, each district has exactly one representative.
@@ -13,6 +13,9 @@ None.
 7. No proposal gives anyone a trip over their limit. Once a change of limit is acknowledged, every later proposal keeps it, until I change it again. A refused limit changes nothing.
 8. The longest trip and farthest district that a proposal shows are the true ones. A district's trip is the least total travel from its representative's home, inside that territory.
 9. A limit never costs me a pin, a connected territory, or more accounts than I allowed.
+10. A restored proposal has exactly the territories of the one that I asked for.
+11. After a restore, nothing else is proposed for that call until I send it another request.
+12. A refused restore changes nothing.
 
 ## Other rules that a user would notice
 - A pin is to today's owner, unless it names someone else.
@@ -27,14 +30,16 @@ None.
 - A call remembers its first proposal and the 31 before the latest. A pin or a limit is accepted if one of those, or the latest, keeps all the pins and limits that would then hold.
 - For any other pin or limit, and for mending today's territories, the server makes a quick attempt. So `no_plan` doesn't mean that no plan exists, which is acceptable.
 - If today's territories obey the rules and keep the limits that would then hold, and every pin is to today's owner, no pin or limit is refused. That's so even if they broke an earlier limit.
-- Any accepted limit wakes a settled search, and so does a pin that forces a new proposal. Neither extends the call's time.
+- A remembered proposal can be restored if it keeps the pins and limits that hold now, even if it broke a limit in between. Otherwise the refusal names the first listed district whose pin it breaks, or else the first listed representative whose limit it does.
+- Any accepted limit wakes a settled search, and so does a pin that forces a new proposal. Nothing else does, even after a restore. No pin, limit or restore extends the call's time.
+- A restored plan gets no preference later. A pin or a limit that forces a new proposal takes the best plan to be had, which may be the one that the manager went back from, and a woken search may find that one again.
 - With no pins and an allowance that covers every account, limits are refused only if no plan keeps them.
 - With no limit, `travel` changes the trips that are shown, and not the plans.
 - If the server hits a bug in one call, that call ends as `failed`, or that request is refused, and the connection's other calls carry on.
 - Anyone who can reach the port may call. Nothing is saved, and a connection sees only its own calls.
-- Parsing a request, starting a call, a pin, a limit and a round of a search may each use 20 seconds of processor time. Past that, the request is refused or the call ends, as `failed`.
+- Parsing a request, starting a call, a pin, a limit, a restore and a round of a search may each use 20 seconds of processor time. Past that, the request is refused or the call ends, as `failed`.
 - A scenario is refused as `busy` unless the server has 2 KB to spare for each of its districts. A call that's searching ends as `failed` once there's less than 1 KB for each, so large calls end first, whoever's they are.
 - A call's time runs from when it's accepted, and the calls on a connection take turns to search.
 - Among plans that are equally even and move as many accounts, the one that moves fewer districts wins.
-- With no pins or changes of limit, the same scenario and seed give the same proposals, as far as the time allows.
+- With no pins, restores or changes of limit, the same scenario and seed give the same proposals, as far as the time allows.
 - A connection with no open call is closed after 60 seconds of silence. So is any that stalls for that long in the middle of a line, or that blocks the server's replies for that long.
