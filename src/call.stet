@@ -47,6 +47,12 @@ pub type Call {
 pub type PinError = pinned_to_another | home_of_another | no_plan
 pub data NoPlan {}
 
+pub type RestoreError =
+  | not_yet_made
+  | forgotten
+  | breaks_pin(district: Id)
+  | breaks_limit(representative: Id)
+
 // Returns none if there's no plan to start from.
 pub fn Call.start(id: Id, take scenario: Frozen<Scenario>, seed: Int) -> Call? {
   claim if obeys_rules_today(scenario.value, scenario.value.starting_limits()) {
@@ -174,6 +180,38 @@ pub fn Call.limit(edit self, person: Size, max_trip: TripLimit) {
 
   @limits = limits
   @search.start_over()
+}
+
+// Goes back to a remembered proposal's plan, unless it breaks a pin or a limit that has come since.
+// The search then rests, or it would undo the choice.
+pub fn Call.restore(edit self, number: Int) {
+  require number >= 1
+
+  chosen = @recall(number)
+  for at, district in @scenario.districts {
+    if @pins[at] is some(person) and chosen.owners[at] != person {
+      fail RestoreError.breaks_pin(district.id)
+    }
+  }
+
+  for at, person in @scenario.representatives {
+    if not trips.allows(@limits[at], chosen.farthest[at].trip) {
+      fail RestoreError.breaks_limit(person.id)
+    }
+  }
+
+  if chosen.owners != @latest.owners { @propose(chosen) }
+  @search.rest()
+}
+
+// Returns the plan of the proposal with this number.
+fn Call.recall(self, number: Int) -> Frozen<Plan> {
+  age = @proposal_count - number
+  if age < 0 { fail RestoreError.not_yet_made }
+  if age == 0 { return @latest }
+  if number == 1 { return @earlier[0] }
+  if age >= @earlier.size { fail RestoreError.forgotten }
+  @earlier[@earlier.size - age]
 }
 
 pub spec fn Call.has_only_todays_pins(self) -> Bool {

@@ -126,6 +126,37 @@ test "a call remembers its first proposal and the 31 before the latest" {
   expect remembered == [1] + List.filled_by(31, at => 10 + at)
 }
 
+test "just the first proposal, the latest and the 31 before it can be restored" {
+  latest = each(1, 2, 32, 33, 34, 35, 41)
+
+  // Each limit takes one more district from Bo, so proposal n gives Ann n districts.
+  var call = start(grid(["A" + "b".repeat(50) + "B"], 99))
+  for taken in 1..latest { call.limit(1, 50 - taken) }
+  call.limit(1, 50)
+  expect call.proposal_count == latest
+
+  number = each(1..=42)
+  if number > latest {
+    expect call.restore(number) fails :not_yet_made
+  } else if 1 < number < latest - 31 {
+    expect call.restore(number) fails :forgotten
+  } else {
+    call.restore(number)
+    expect call.latest.owners.count(owner => owner == 0) == number
+    expect call.proposal_count == latest + if number == latest { 0 } else { 1 }
+    expect call.is_settled()
+  }
+}
+
+test "a proposal that breaks a later pin or limit isn't restored, and the search goes on" {
+  var call = start(grid(["AaaaaaaB"], 9))
+  call.limit(0, 5)
+  expect call.restore(1) fails :breaks_limit("a")
+  call.pin(6, 1)
+  expect call.restore(1) fails :breaks_pin("6")
+  expect call.proposal_count == 2 and not call.is_settled()
+}
+
 pub fn break_search(edit call: Call, owners: [Size]) {
   call.search = search.search_from(copy owners)
 }

@@ -40,6 +40,11 @@ pub fn Search.respect_pin(edit self, district: Size, person: Size) {
 // Begins again with quick passes, for when the best plan or a limit has been replaced.
 pub fn Search.start_over(edit self) { self = Search { rng: @rng } }
 
+// Abandons the pass in progress, and counts as settled until it starts over.
+pub fn Search.rest(edit self) {
+  self = Search { rng: @rng, fruitless_passes: fruitless_passes_to_settle }
+}
+
 // Runs one round, and returns owners that score better than `best`, if it comes across any.
 pub fn Search.advance(
   edit self,
