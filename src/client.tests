@@ -1,7 +1,7 @@
 // A manager's side of the protocol, for the tests.
 import json
 import server/scenarios { write_bytes }
-import ./protocol { Limit, Pin, Reply, Request }
+import ./protocol { Limit, Pin, ProposalNumber, Reply, Request, Restore }
 import ./scenario { Id }
 import ./trips { TripLimit }
 
@@ -25,6 +25,15 @@ pub fn solve(call: Str) -> Text {
     `{"id":"d","neighbors":[],"hours":11.5,"owner":"bo"}]}`,
   ].join("")
 }
+
+// Three districts in a row, which are even once Ann gives b to Bo.
+pub const short_map: Text = [
+  `{"type":"solve","call":"q","max_accounts_moved":3,`,
+  `"representatives":[{"id":"ann","home":"a"},{"id":"bo","home":"c"}],"districts":[`,
+  `{"id":"a","neighbors":["b"],"hours":20,"accounts":1,"owner":"ann"},`,
+  `{"id":"b","neighbors":["c"],"hours":10,"accounts":3,"owner":"ann"},`,
+  `{"id":"c","neighbors":[],"hours":10,"accounts":1,"owner":"bo"}]}`,
+].join("")
 
 // Five districts in a row, of which Ann has all but the last.
 pub const line_map: Text = [
@@ -60,6 +69,10 @@ pub fn limit(call: Id, representative: Id, max_trip: TripLimit) -> Text {
   json.encode(Request.limit(Limit { call, representative, max_trip }))
 }
 
+pub fn restore(call: Id, proposal: ProposalNumber) -> Text {
+  json.encode(Request.restore(Restore { call, proposal }))
+}
+
 pub fn stop(call: Str) -> Text { `{"type":"stop","call":"` + call + `"}` }
 
 // Shortens each reply to its call and its gist. A proposal's gist is its number and its
@@ -75,6 +88,7 @@ pub fn gist(lines: [Text]) -> List<Text> {
       "{reply.call} pinned {reply.district} {reply.representative} #{reply.proposal}"
     :limited(reply) =>
       "{reply.call} limited {reply.representative} {reply.max_trip} #{reply.proposal}"
+    :restored(reply) => "{reply.call} restored #{reply.from} as #{reply.proposal}"
     :settled(reply) => "{reply.call} settled"
     :done(reply) => "{reply.call} {reply.reason.name}"
     :error(reply) => "{reply.call else "-"} {reply.code.name}"

@@ -2,7 +2,7 @@
 // by ids, and shares no code with the server.
 import random
 import ./proposal { Move, Proposal }
-import ./protocol { Limited, Pinned, Reply, Solve }
+import ./protocol { Limited, Pinned, Reply, Restored, Solve }
 import ./scenario { DistrictInput, Hours, Id, Percent, RepresentativeInput }
 import ./travel { Travel }
 import ./trips { TripLimit }
@@ -73,8 +73,9 @@ pub type Manager {
   pub request: Solve,
   pins: List<Pinned> = [],
   limits: List<TripLimit?>,
-  latest: Proposal? = none,
-  is_forced: Bool = false,  // whether a pin or a limit has made the latest proposal obsolete
+  proposals: List<Proposal> = [],
+  is_forced: Bool = false,  // whether a request has made the latest proposal obsolete
+  is_settled: Bool = false,
 }
 
 pub fn Manager.new(take request: Solve) -> Manager {
@@ -89,9 +90,11 @@ pub fn Manager.read(edit self, replies: [Reply]) {
       :proposal(proposal) => @read_proposal(proposal)
       :pinned(pin) => @read_pin(pin)
       :limited(limit) => @read_limit(limit)
-      :done(done) => expect done.reason is not :failed and @latest?.number == done.proposals
-      :error(refusal) => expect refusal.code is :bad_pin | :no_plan | :unknown_call
-      :started(_) | :settled(_) => {}
+      :restored(restored) => @read_restore(restored, replies[1..])
+      :done(done) => expect done.reason is not :failed and @proposals.size == done.proposals
+      :error(refusal) => expect refusal.code is :bad_pin | :bad_restore | :no_plan | :unknown_call
+      :settled(_) => @is_settled = true
+      :started(_) => {}
     }
   }
 
@@ -99,24 +102,46 @@ pub fn Manager.read(edit self, replies: [Reply]) {
 }
 
 fn Manager.read_pin(edit self, pin: Pinned) {
-  latest = @latest else panic("a pin comes after proposal 1")
+  latest = @proposals.last() else panic("a pin comes after proposal 1")
   @is_forced = owner_in(latest, pin.district) != pin.representative
   expect pin.proposal == latest.number + if @is_forced { 1 } else { 0 }
   @pins.push(pin)
+  if @is_forced { @is_settled = false }
 }
 
 fn Manager.read_limit(edit self, limit: Limited) {
-  latest = @latest else panic("a limit comes after proposal 1")
+  latest = @proposals.last() else panic("a limit comes after proposal 1")
   for at, person in @request.representatives {
     if person.id == limit.representative { @limits[at] = limit.max_trip }
   }
 
   @is_forced = not @is_within_limits(latest)
   expect limit.proposal == latest.number + if @is_forced { 1 } else { 0 }
+  @is_settled = false
+}
+
+pub fn Manager.can_restore(self, number: Int) -> Bool {
+  chosen = @proposals.get(number - 1) else return false
+  (number == 1 or @proposals.last_items(32).has(chosen))
+    and @pins.all(pin => owner_in(chosen, pin.district) == pin.representative)
+    and @is_within_limits(chosen)
+}
+
+fn Manager.read_restore(edit self, restored: Restored, rest: [Reply]) {
+  chosen = @proposals[restored.from - 1]
+  @is_forced = chosen.territories != @proposals.last()?.territories
+  expect restored.proposal == @proposals.size + if @is_forced { 1 } else { 0 }
+  if @is_forced {
+    expect rest is [:proposal(next), :settled(_)]
+      and next == Proposal { ..chosen, number: restored.proposal }
+  } else {
+    expect rest is [:settled(_)]
+  }
 }
 
 fn Manager.read_proposal(edit self, proposal: Proposal) {
-  expect proposal.call == @request.call and proposal.number == (@latest?.number else 0) + 1
+  expect proposal.call == @request.call and proposal.number == @proposals.size + 1
+  expect @is_forced or not @is_settled
   for pin in @pins {
     expect owner_in(proposal, pin.district) == pin.representative
   }
@@ -125,11 +150,11 @@ fn Manager.read_proposal(edit self, proposal: Proposal) {
   check_numbers(@request, proposal)
   check_trips(@request, proposal)
   expect @is_within_limits(proposal)
-  if @latest is some(last) and not @is_forced {
+  if @proposals.last() is some(last) and not @is_forced {
     expect rank(@request, proposal) < rank(@request, last)
   }
 
-  @latest = proposal
+  @proposals.push(proposal)
   @is_forced = false
 }
 

@@ -5,7 +5,7 @@ import ./proposal { Proposal }
 import ./scenario { DistrictInput, Id, Percent, RepresentativeInput }
 import ./trips { TripLimit }
 
-pub type Request = solve(Solve) | pin(Pin) | limit(Limit) | stop(CallName)
+pub type Request = solve(Solve) | pin(Pin) | limit(Limit) | restore(Restore) | stop(CallName)
 pub Request is Json { tag = :member("type") }
 
 pub spec fn Request.call_name(self) -> Id {
@@ -13,6 +13,7 @@ pub spec fn Request.call_name(self) -> Id {
     :solve(request) => request.call
     :pin(request) => request.call
     :limit(request) => request.call
+    :restore(request) => request.call
     :stop(request) => request.call
   }
 }
@@ -35,11 +36,15 @@ pub data Pin { call: Id, district: Id, representative: Id? = none }
 
 pub data Limit { call: Id, representative: Id, max_trip: TripLimit }
 
+pub type ProposalNumber = Int where 1 <= it <= 1_000_000_000
+pub data Restore { call: Id, proposal: ProposalNumber }
+
 pub type Reply =
   | started(CallName)
   | proposal(Proposal)
   | pinned(Pinned)
   | limited(Limited)
+  | restored(Restored)
   | settled(CallName)
   | done(Done)
   | error(Refusal)
@@ -53,6 +58,7 @@ pub type Ending = time_up | stopped | failed
 // `proposal` is the number of the proposal that now stands. If it's a new one, it's sent next.
 pub data Pinned { call: Id, district: Id, representative: Id, proposal: Int }
 pub data Limited { call: Id, representative: Id, max_trip: TripLimit, proposal: Int }
+pub data Restored { call: Id, from: ProposalNumber, proposal: Int }
 
 pub spec fn Limited.replaces(self, earlier: Limited) -> Bool {
   @call == earlier.call and @representative == earlier.representative
@@ -66,6 +72,7 @@ pub type Code =
   | bad_scenario
   | bad_pin
   | bad_limit
+  | bad_restore
   | no_plan
   | call_in_use
   | unknown_call

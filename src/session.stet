@@ -6,11 +6,12 @@ import cores
 import tasks
 import server/config
 import server/listener
-import ./call { Call, PinError }
+import ./call { Call, PinError, RestoreError }
 import ./plan { obeys_rules_today }
 import ./proposal { Proposal, gives_each_district_to_its_owner }
 import ./protocol {
-  CallName, Code, Done, Ending, Limit, Limited, Pin, Pinned, Refusal, Reply, Request, Solve,
+  CallName, Code, Done, Ending, Limit, Limited, Pin, Pinned, Refusal, Reply, Request, Restore,
+  Restored, Solve,
 }
 import ./scenario { Id, InvalidScenario, Scenario }
 import ./trips
@@ -93,6 +94,7 @@ fn Session.carry_out(edit self, request: Request) -> List<Reply> {
     :solve(solve) => @solve(solve)
     :pin(pin) => @pin(pin)
     :limit(limit) => @limit(limit)
+    :restore(restore) => @restore(restore)
     :stop(stop) => [@end(@position(stop.call), :stopped)]
   }
 }
@@ -301,6 +303,42 @@ fn with_limit(before: Call, person: Size, request: Limit) -> Call {
     before.scenario.value, after.limits, before.latest.owners, before.latest.farthest,
   )
   after
+}
+
+fn Session.restore(edit self, request: Restore) -> List<Reply> {
+  position = @position(request.call)
+  before = @calls[position].call
+  call = contain(() => with_restored(before, request)) else fail fault(request.call)
+
+  var replies: List<Reply> = [
+    :restored(Restored { call: call.id, from: request.proposal, proposal: call.proposal_count }),
+  ]
+  if call.proposal_count > before.proposal_count { replies.push(:proposal(call.proposal())) }
+  replies.push(:settled(CallName { call: call.id }))
+  @calls[position].call = call
+  replies
+}
+
+fn with_restored(before: Call, request: Restore) -> Call {
+  var after = before
+  after.restore(request.proposal) catch e {
+    fail Refusal {
+      call: request.call,
+      code: :bad_restore,
+      message: "can't restore proposal {request.proposal}: {explain_no_restore(e)}",
+    }
+  }
+
+  after
+}
+
+fn explain_no_restore(error: RestoreError) -> Text {
+  match error {
+    :not_yet_made => "it hasn't been made yet"
+    :forgotten => "it's no longer remembered"
+    :breaks_pin(district) => "it breaks the pin on district {district}"
+    :breaks_limit(representative) => "it gives {representative} a trip over their limit"
+  }
 }
 
 // Gives the next call a round of its search.

@@ -57,7 +57,7 @@ pub spec fn Session.stands_behind(self, replies: [Reply]) -> Bool {
       :pinned(pin) => @holds(pin)
       :limited(limit) => @holds_limit(limit)
       :done(done) => not @has(done.call)
-      :started(_) | :settled(_) | :error(_) => true
+      :started(_) | :restored(_) | :settled(_) | :error(_) => true
     }
   }
 }
