@@ -40,6 +40,7 @@ type Step =
   | search
   | pin(call: Name, district: u8, person: u8?)
   | limit(call: Name, person: u8, max_trip: u8)
+  | restore(call: Name, proposal: u8)
   | restart(call: Name, seed: u16)
 
 fn solve_line(manager: Manager) -> Text { json.encode(Request.solve(manager.request)) }
@@ -78,6 +79,20 @@ fn run_two_calls(seed: Int, steps: [Step]) {
         line = client.limit(request.call, "r{person % request.representatives.size}", max_trip % 16)
         ask(edit together, edit alone[at], edit managers[at], line)
       }
+      :restore(name, proposal) => {
+        at = Int(name)
+        number = 1 + proposal % 6
+        is_allowed = managers[at].can_restore(number)
+        replies = together.answer(client.restore(name.name, number))
+        expect (replies[0] is :restored(_)) == is_allowed
+
+        // A refused restore changes nothing, so the call that's alone does the same without it.
+        if is_allowed {
+          expect replies == alone[at].answer(client.restore(name.name, number))
+        }
+
+        managers[at].read(replies)
+      }
       :restart(name, new_seed) => {
         at = Int(name)
         ask(edit together, edit alone[at], edit managers[at], client.stop(name.name))
@@ -112,6 +127,22 @@ test "each proposal beats the last, with pins and limits between the rounds" {
       steps.push(:limit(Name.all[rng.below(2)], u8(rng.below(4)), u8(rng.below(12))))
     }
   }
+
+  run_two_calls(seed, steps)
+}
+
+test "restores mix with pins, limits and rounds of the search" {
+  seed = each(0..200)
+  var rng = random.new(seed)
+  steps = List<Step>.filled_by(60, _ => {
+    name = Name.all[rng.below(2)]
+    match rng.below(8) {
+      0 => :pin(name, u8(rng.below(12)), u8.of(rng.below(4)))
+      1 => :limit(name, u8(rng.below(4)), u8(rng.below(16)))
+      2 | 3 => :restore(name, u8(rng.below(4)))
+      else => :search
+    }
+  })
 
   run_two_calls(seed, steps)
 }

@@ -104,7 +104,7 @@ def encode(kind, call, **fields):
 class Call:
     """One scenario, on a connection of its own."""
 
-    def __init__(self, scenario):
+    def __init__(self, scenario, seconds=600):
         self.scenario = scenario
         self.districts = {d["id"]: d for d in scenario["districts"]}
         self.borders = {name: {} for name in self.districts}
@@ -119,7 +119,7 @@ class Call:
         self.latest = None
         self.socket = connect()
         self.lines = self.socket.makefile("rb")
-        self.send("solve", seconds=600, **scenario)
+        self.send("solve", seconds=seconds, **scenario)
         self.read_until("started")
         self.first = self.read_until("proposal")
 
@@ -155,6 +155,13 @@ class Call:
         self.limits[representative] = max_trip
         self.check_what_stands(reply)
         return True
+
+    def restore(self, proposal):
+        self.send("restore", proposal=proposal["number"])
+        reply = self.read_until("restored")
+        self.check_what_stands(reply)
+        assert self.latest == proposal | {"number": reply["proposal"]}
+        assert self.lines.readline() == encode("settled", "q")
 
     def check_what_stands(self, reply):
         if reply["proposal"] == self.latest["number"]:
@@ -212,6 +219,7 @@ def undo_moves(scenario, pin_count):
     assert call.latest["imbalance_hours"] < call.first["imbalance_hours"]
     for move in random.Random(1).choices(moves, k=pin_count):
         assert call.pin(move["district"], move["from"])
+    call.restore(call.first)
     call.stop()
 
 
@@ -297,6 +305,29 @@ def test_evens_out_thousands_of_districts_within_todays_longest_trip():
     while call.latest["imbalance_hours"] > 0.01 * mean:
         assert call.read_until("proposal", "settled")["type"] == "proposal"
     call.stop()
+
+
+def test_restore_during_a_search_rests_only_that_call():
+    scenario = make_scenario(grid(100, 90), 40, 0.2)
+    sent_at = time.monotonic()
+    call = Call(scenario, seconds=6)
+    started_by = time.monotonic()
+    call.read_until("proposal")
+    call.socket.sendall(encode("solve", "other", **scenario) + encode("restore", "q", proposal=1))
+    replies = []
+    while not replies or replies[-1]["type"] != "done":
+        replies.append(json.loads(call.lines.readline()))
+    assert sent_at + 6 <= time.monotonic() < started_by + 9
+
+    kinds = [(reply["call"], reply["type"]) for reply in replies]
+    at = kinds.index(("q", "restored"))
+    assert ("q", "settled") not in kinds[:at] and ("other", "proposal") in kinds[at:]
+    number = replies[at]["proposal"]
+    assert [reply for reply in replies[at + 1 :] if reply["call"] == "q"] == [
+        call.first | {"number": number},
+        {"type": "settled", "call": "q"},
+        {"type": "done", "call": "q", "reason": "time_up", "proposals": number},
+    ]
 
 
 def test_many_managers_change_limits_and_pin_at_random():
