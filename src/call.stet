@@ -186,8 +186,13 @@ pub fn Call.limit(edit self, person: Size, max_trip: TripLimit) {
 // The search then rests, or it would undo the choice.
 pub fn Call.restore(edit self, number: Int) {
   require number >= 1
+  claim succeeds == (old self).can_restore(number)
+  claim if succeeds { @is_restored_from(old self, number) }
+  claim @pins == old @pins and @limits == old @limits
+  claim if fails { identical(self, old self) }
 
   chosen = @recall(number)
+  proof trips.farthest_decide(@scenario.value, @limits, chosen.owners, chosen.farthest)
   for at, district in @scenario.districts {
     if @pins[at] is some(person) and chosen.owners[at] != person {
       fail RestoreError.breaks_pin(district.id)
@@ -212,6 +217,32 @@ fn Call.recall(self, number: Int) -> Frozen<Plan> {
   if number == 1 { return @earlier[0] }
   if age >= @earlier.size { fail RestoreError.forgotten }
   @earlier[@earlier.size - age]
+}
+
+// The plan of any proposal so far, remembered or not.
+pub spec fn Call.plan_of(self, number: Int) -> Frozen<Plan>? {
+  if number == @proposal_count { @latest } else { @replaced.get(number - 1) }
+}
+
+// Whether each proposal that `before` had made still has its number.
+pub spec fn Call.keeps_history(self, before: Call) -> Bool {
+  every number in 1..=before.proposal_count { @plan_of(number) == before.plan_of(number) }
+}
+
+pub spec fn Call.can_restore(self, number: Int) -> Bool {
+  @plan_of(number) is some(chosen)
+    and (number == 1 or number >= @proposal_count - 31)
+    and honors(@pins, chosen.owners)
+    and keeps_limits(@scenario.value, @limits, chosen.owners)
+}
+
+// Whether the call rests on that proposal's owners, with a new proposal just if they're a change.
+pub spec fn Call.is_restored_from(self, before: Call, number: Int) -> Bool {
+  is_change = @latest.owners != before.latest.owners
+  before.plan_of(number) is some(chosen)
+    and @latest.owners == chosen.owners
+    and @proposal_count == before.proposal_count + (if is_change { 1 } else { 0 })
+    and @is_settled()
 }
 
 pub spec fn Call.has_only_todays_pins(self) -> Bool {

@@ -54,6 +54,15 @@ pub fn Session.answer(edit self, line: [u8]) -> List<Reply> {
       }
   }
 
+  // Nothing is proposed for any other call.
+  claim if succeeds {
+    every reply in result {
+      if reply is :proposal(proposal) {
+        protocol.parse(line) returns request and proposal.call == request.call_name()
+      }
+    }
+  }
+
   // Valid territories come back as proposal 1, unless the server has no room or hits a fault.
   claim if succeeds and protocol.parse(line) returns :solve(solve) {
     if needs_no_mending(solve) {
@@ -77,6 +86,15 @@ pub fn Session.answer(edit self, line: [u8]) -> List<Reply> {
       refusal.code is :failed or not (old self).must_accept_limit(limit)
     } else {
       (old self).is_limit_acknowledged(limit, result)
+    }
+  }
+
+  // And so is a restore.
+  claim if succeeds and protocol.parse(line) returns :restore(restore) {
+    if result is [:error(refusal)] {
+      refusal.code is :failed or not (old self).must_restore(restore)
+    } else {
+      @has_restored(old self, restore, result)
     }
   }
 
@@ -306,6 +324,21 @@ fn with_limit(before: Call, person: Size, request: Limit) -> Call {
 }
 
 fn Session.restore(edit self, request: Restore) -> List<Reply> {
+  claim if fails { identical(self, old self) }
+  claim if succeeds {
+    @keeps_others(old self, request.call) and @keeps_terms(old self) and @stands_behind(result)
+  }
+
+  claim if succeeds {
+    @has_restored(old self, request, result)
+      and @keeps_pins(old self, result)
+      and @keeps_limits(old self, result)
+  }
+
+  claim if fails Refusal(refusal) {
+    refusal.code is :failed or not (old self).must_restore(request)
+  }
+
   position = @position(request.call)
   before = @calls[position].call
   call = contain(() => with_restored(before, request)) else fail fault(request.call)
@@ -316,6 +349,8 @@ fn Session.restore(edit self, request: Restore) -> List<Reply> {
   if call.proposal_count > before.proposal_count { replies.push(:proposal(call.proposal())) }
   replies.push(:settled(CallName { call: call.id }))
   @calls[position].call = call
+  proof has_no_new_pins(self, old self)
+  proof has_no_new_pins(old self, self)
   replies
 }
 
@@ -354,6 +389,16 @@ pub fn Session.search(edit self) -> List<Reply> {
     any was in old @calls { @keeps_others(old self, was.call.id) }
   }
 
+  // A call that has settled, as it does after a restore, stays so and gets no proposal.
+  claim if succeeds {
+    every was in old @calls {
+      if was.call.is_settled() {
+        (any open in @calls { identical(open, was) })
+          and every reply in result { not (reply is :proposal(next) and next.call == was.call.id) }
+      }
+    }
+  }
+
   position = @calls.find_where(open => not open.call.is_settled()) else return []
   before = @calls[position].call
   sending_room = sending_room_per_district * before.scenario.districts.size
@@ -378,6 +423,7 @@ fn after_a_round(before: Call) -> Call? {
       and call.pins == before.pins
       and call.limits == before.limits
       and identical(call.scenario, before.scenario)
+      and call.keeps_history(before)
   }
 
   contain(() => {

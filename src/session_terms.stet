@@ -12,13 +12,14 @@ pub spec fn Session.keeps_others(self, before: Session, id: Id) -> Bool {
   } and every open in @calls { open.call.id == id or before.has(open.call.id) }
 }
 
-// Whether each call was open before, with the same scenario and the same deadline.
+// Whether each call was open before, with the same scenario, deadline and proposals so far.
 pub spec fn Session.keeps_terms(self, before: Session) -> Bool {
   every open in @calls {
     any was in before.calls {
       was.call.id == open.call.id
         and identical(was.call.scenario, open.call.scenario)
         and was.deadline == open.deadline
+        and open.call.keeps_history(was.call)
     }
   }
 }
@@ -164,6 +165,29 @@ spec fn Session.must_accept_limit(self, request: Limit) -> Bool {
       and call.scenario.representative_positions.get(request.representative) is some(at)
       and obeys_rules_today(call.scenario.value, call.limits.with_item_at(at, request.max_trip))
       and call.has_only_todays_pins()
+  }
+}
+
+// Whether the call has gone back as it was asked to, and the replies say so.
+spec fn Session.has_restored(self, before: Session, request: Restore, replies: [Reply]) -> Bool {
+  replies is [:restored(restored), .., :settled(settled)]
+    and restored.call == request.call
+    and restored.from == request.proposal
+    and settled.call == request.call
+    and any at, was in before.calls {
+      was.call.id == request.call
+        and was.call.can_restore(request.proposal)
+        and @calls.get(at) is some(open)
+        and open.call.id == request.call
+        and open.call.is_restored_from(was.call, request.proposal)
+        and restored.proposal == open.call.proposal_count
+        and names_what_stands(was.call, restored.proposal, replies[..replies.size - 1])
+    }
+}
+
+spec fn Session.must_restore(self, request: Restore) -> Bool {
+  any open in @calls {
+    open.call.id == request.call and open.call.can_restore(request.proposal)
   }
 }
 
