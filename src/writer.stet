@@ -54,11 +54,7 @@ pub fn Writer.send(edit self, edit connection: listener.Connection, replies: [Re
   proved require may_all_follow(@sent, replies)
   claim if succeeds { @sent == old @sent + replies }
 
-  for at, reply in replies {
-    invariant @sent == old @sent + replies[..at]
-
-    @write(edit connection, reply)
-  }
+  for reply in replies { @write(edit connection, reply) }
 
   connection.mark_idle()
 }
