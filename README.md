@@ -1,6 +1,6 @@
 # Sales Territory Balancer
 
-A TCP server that redraws connected sales territories to even out workload. It streams proposals as it finds them, each with the accounts that it moves, and accepts pins and limits on trips while it searches.
+A TCP server that redraws connected sales territories to even out workload. It streams proposals as it finds them, each with the accounts that it moves, and accepts pins and limits on trips while it searches. A manager can also go back to an earlier proposal.
 
     stet build
     tmp/main --listen 127.0.0.1:9000
@@ -25,6 +25,7 @@ Each message is a JSON object on one line. Its `type` says what it is, and its `
 | | Optionally a `max_trip` for those without their own (no limit), `seconds` for the call to stay open (30), `tolerance_percent` (1) and a `seed` for the search (0). |
 | `pin` | `district`, and optionally `representative` (today's owner). A pin lasts for the rest of the call. |
 | `limit` | `representative` and `max_trip`. It replaces that person's limit, higher or lower, and wakes a settled search. |
+| `restore` | The number of a `proposal` to go back to: the call's first, its latest, or one of the 31 before that. The search then rests until a limit, or a pin that forces a new proposal, wakes it. |
 | `stop` | None. It ends the call early. |
 
 | You receive | Meaning |
@@ -33,7 +34,8 @@ Each message is a JSON object on one line. Its `type` says what it is, and its `
 | `proposal` | A whole plan, which replaces the one before. |
 | `pinned` | The pin holds from here on. It has the `district`, the `representative` and the number of the `proposal` that now stands. If that's a new one, it comes next. |
 | `limited` | The limit holds until you change it. It has the `representative`, the `max_trip` and the number of the `proposal` that now stands. That's a new one only if the latest breaks the limit, and then it comes next. |
-| `settled` | The search has stopped finding anything better. You can still pin, change a limit, or stop. |
+| `restored` | The call has gone back. It has the number that you asked for, as `from`, and that of the `proposal` that now stands. That's a new one unless the latest has those territories already, and a new one comes next. `settled` always follows. |
+| `settled` | The search has stopped finding anything better, or is resting after a restore. You can still pin, change a limit, restore, or stop. |
 | `done` | The call is over. It has a `reason` (`time_up`, `stopped`, or `failed` if its search hit a bug or a limit) and the number of `proposals`. |
 | `error` | A request was refused, and nothing changed. It has a `code` and a `message`. If it has no `call`, the connection then closes. |
 
@@ -44,7 +46,7 @@ A proposal looks like this, on one line:
      "territories":[{"representative":"ann","hours":20.50,"longest_trip":1,"farthest":"b","districts":["a","b"]},
                     {"representative":"bo","hours":19.50,"longest_trip":1,"farthest":"c","districts":["c","d"]}]}
 
-`imbalance_hours` is the standard deviation of the territories' hours. The search lowers it until it's within `tolerance_percent` of the mean workload, and from there looks for plans that move fewer accounts. Each proposal is better than the last in that sense, unless a pin or a limit forced it.
+`imbalance_hours` is the standard deviation of the territories' hours. The search lowers it until it's within `tolerance_percent` of the mean workload, and from there looks for plans that move fewer accounts. Each proposal is better than the last in that sense, unless a pin, a limit or a restore forced it.
 
 A district's trip is the least total travel from its representative's home, staying inside that territory. `longest_trip` is a territory's longest, and `farthest` is that trip's district, or the first listed in a tie. A trip may equal its limit. A border takes the same time both ways, which is the least given for it. If no border has a time, each counts as 1. If any has, each needs one from at least one side.
 
@@ -54,13 +56,14 @@ A district's trip is the least total travel from its representative's home, stay
 | `bad_scenario` | An id is repeated or unknown, a district borders itself or can't be reached from any home, a `travel` list is the wrong length, a border lacks a time, or the scenario is empty or too large. |
 | `bad_pin` | An id is unknown, or the district is someone else's home or pinned to someone else. |
 | `bad_limit` | The representative is unknown. |
+| `bad_restore` | The proposal isn't yet made, is no longer remembered, or breaks a pin or a limit that now holds. The message says which. |
 | `no_plan` | No plan was found that obeys the rules, for this scenario or with this pin or limit. If a scenario has districts that are too far today, the message names one, with its trip and its limit. |
 | `call_in_use`, `unknown_call` | That call is already open, or isn't. |
 | `busy` | The connection has too many calls open, or the server is full. |
 | `failed` | The server hit a bug or a limit on this request. Open calls carry on. |
 | `too_long`, `idle`, `shutting_down` | These end the connection. |
 
-A connection may have 16 calls open, for up to 3,600 seconds each, and a line may have 16 MiB. A scenario may have 50,000 districts, 1,000 representatives and 1,000,000 listed neighbors. A district may have up to 1,000,000 accounts and as many hours, to two decimal places. Travel is a whole number from 1 to 10,000, and `max_trip` is one from 0 to 1,000,000,000. An id has 1 to 64 bytes, with no tab, newline or other character below a space. Keep reading as you send: while its replies are blocked, the server takes in at most 64 MiB of requests, and less if it's short of memory.
+A connection may have 16 calls open, for up to 3,600 seconds each, and a line may have 16 MiB. A scenario may have 50,000 districts, 1,000 representatives and 1,000,000 listed neighbors. A district may have up to 1,000,000 accounts and as many hours, to two decimal places. Travel is a whole number from 1 to 10,000, and `max_trip` is one from 0 to 1,000,000,000. A restore's `proposal` is one from 1 to 1,000,000,000. An id has 1 to 64 bytes, with no tab, newline or other character below a space. Keep reading as you send: while its replies are blocked, the server takes in at most 64 MiB of requests, and less if it's short of memory.
 
 ## What's proved, and what isn't
 
@@ -78,6 +81,7 @@ What the search finds is also checked to be better than the latest proposal, and
 - *Its proposals.* Each shows exactly its call's current plan, with the true `territories`, `hours`, `longest_trip`, `farthest`, `moves`, `accounts_moved` and `imbalance_hours`, which is rounded to the nearest hundredth.
 - *Your pins.* `pinned` names the district and the representative that you asked for. From then until that call's `done`, every proposal that's sent for it lists the district once, under that representative. A pin makes a new proposal only if the latest one doesn't honor it.
 - *Your limits.* `limited` names the representative and the limit that you asked for. From then until their next `limited` or that call's `done`, no proposal that's sent for it shows them a longer trip. A limit makes a new proposal only if the latest one breaks it, and changes no pin and nobody else's limit.
+- *Your restores.* A restore is accepted just when the call remembers that proposal and it keeps the pins and limits that now hold, unless the request is refused as `failed`. `restored` names the number that you asked for, and the proposal that then stands gives every district to the same person as that one did. It's a new proposal just when the latest differs, and `settled` follows. Nothing else is then proposed for that call until another request names it, and its deadline is unchanged.
 - *Your other calls.* A request changes only the call that it names, a round of the search changes only one call, and a refused request changes nothing.
 - *Your time.* When the server looks for calls whose time is up, it ends exactly those whose deadline has passed.
 - *Valid territories are accepted.* If a scenario is within the sizes above, has no repeated or unknown id, no district that borders itself and no travel that's missing or left over, and today's territories obey the rules and keep the limits, they come back as proposal 1. As long as every pin is to today's owner, no pin or limit is refused if those territories keep the limits that would then hold. The exceptions are a call name that's in use, a connection with 16 calls open, a server that's short of memory, and `failed`.
@@ -86,12 +90,12 @@ What the search finds is also checked to be better than the latest proposal, and
 **Where the proofs stop.** They don't say that work finishes or never panics, so they don't rule out `failed`, or a connection being closed. They rely on Stet's libraries for JSON, tasks and sockets. The rules about acknowledged pins and limits are proved of what's written to the connection. The others are proved of the replies that a connection's calls make, and passing those on is only tested. That earlier proposals can be had again, and that a limit leaves other people's alone, are proved of a call, once the request's ids have been found.
 
 **Only tested:**
-- That every reply is sent, and in order, along with `stop`, setting deadlines and waking for them, the other time limits, the calls' turns and the wording of errors.
+- That every reply is sent, and in order, along with `stop`, setting deadlines and waking for them, the other time limits, the calls' turns, which pins wake a settled search, and the wording of errors.
 - That a panic or a limit ends only its own call or request. The tests plant a panic in a search and one in a pin, since no request is known to cause one, and run the built server short of memory. Receiving a line and writing a reply aren't contained, so running out of memory there still ends the connection.
 - That a bad scenario is refused, mending today's territories, and finding a plan for any other pin or limit.
 - How good the plans are. The search matches an exhaustive one on 500 small maps, with and without limits, and evens out 3,000 districts without going past today's longest trip. It needn't find the best plan in general.
 
-src/manager.tests rechecks the rules and the order of proposals from the request's ids, with code of its own, on generated maps, pins and limits. test/largest.py rechecks the rules on what the built server sends, at the largest sizes.
+src/manager.tests rechecks the rules and the order of proposals from the request's ids, with code of its own, on generated maps, pins, limits and restores. test/largest.py rechecks the rules on what the built server sends, at the largest sizes.
 
 ## Code
 
