@@ -46,7 +46,7 @@ A proposal looks like this, on one line:
      "territories":[{"representative":"ann","hours":20.50,"longest_trip":1,"farthest":"b","districts":["a","b"]},
                     {"representative":"bo","hours":19.50,"longest_trip":1,"farthest":"c","districts":["c","d"]}]}
 
-`imbalance_hours` is the standard deviation of the territories' hours. The search lowers it until it's within `tolerance_percent` of the mean workload, and from there looks for plans that move fewer accounts. Each proposal is better than the last in that sense, unless a pin, a limit or a restore forced it.
+`imbalance_hours` is the standard deviation of the territories' hours. The search lowers it until it's within `tolerance_percent` of the mean workload, and from there looks for plans that move fewer accounts. Ties go to the plan that moves fewer districts, and then to the lower imbalance. Each proposal is better than the last in that sense, unless a pin, a limit or a restore forced it.
 
 A district's trip is the least total travel from its representative's home, staying inside that territory. `longest_trip` is a territory's longest, and `farthest` is that trip's district, or the first listed in a tie. A trip may equal its limit. A border takes the same time both ways, which is the least given for it. If no border has a time, each counts as 1. If any has, each needs one from at least one side.
 
@@ -67,14 +67,14 @@ A connection may have 16 calls open, for up to 3,600 seconds each, and a line ma
 
 ## What's proved, and what isn't
 
-**Checked on every plan.** The search and the repairs only suggest owners, and aren't proved. Each suggestion goes through a check before it's proposed. It's proved that the check passes exactly the plans that obey these rules, and that a call's current plan always does:
+**Checked on every plan.** The code that searches for plans and mends territories only makes suggestions, and isn't proved. Each suggestion goes through a check before it's proposed. It's proved that the check passes exactly the plans that obey these rules, and that a call's current plan always does:
 - Each district has exactly one representative.
 - Each territory is connected and includes its representative's home.
 - No more accounts move than allowed.
 - Each pinned district is with the representative that it's pinned to.
 - Nobody has a trip over their limit.
 
-What the search finds is also checked to be better than the latest proposal, and that comparison is proved to be the one described above. If it fails either check, that call ends as `failed`.
+What the search finds is also checked to be better than the latest proposal, and that comparison is proved to be the one described above. If a plan from the search fails either check, its call ends as `failed`.
 
 **Also proved:**
 - *Your scenario.* A call works on the borders, travel, owners, homes, hours, accounts, allowance and tolerance in its `solve` line, and they never change. It starts with that line's limits.
@@ -82,18 +82,24 @@ What the search finds is also checked to be better than the latest proposal, and
 - *Your pins.* `pinned` names the district and the representative that you asked for. From then until that call's `done`, every proposal that's sent for it lists the district once, under that representative. A pin makes a new proposal only if the latest one doesn't honor it.
 - *Your limits.* `limited` names the representative and the limit that you asked for. From then until their next `limited` or that call's `done`, no proposal that's sent for it shows them a longer trip. A limit makes a new proposal only if the latest one breaks it, and changes no pin and nobody else's limit.
 - *Your restores.* A restore is accepted just when the call remembers that proposal and it keeps the pins and limits that now hold, unless the request is refused as `failed`. `restored` names the number that you asked for, and the proposal that then stands gives every district to the same person as that one did. It's a new proposal just when the latest differs, and `settled` follows. Nothing else is then proposed for that call until another request names it, and its deadline is unchanged.
-- *Your other calls.* A request changes only the call that it names, a round of the search changes only one call, and a refused request changes nothing.
+- *Your other calls.* A request changes only the call that it names, a round of the search changes only one call, and a refused request changes nothing. But a line that isn't JSON or has no valid `call`, even a blank one, closes the connection and so ends all its calls. Calls also share time and memory, so one can slow another, or make it end as `failed`.
 - *Your time.* When the server looks for calls whose time is up, it ends exactly those whose deadline has passed.
-- *Valid territories are accepted.* If a scenario is within the sizes above, has no repeated or unknown id, no district that borders itself and no travel that's missing or left over, and today's territories obey the rules and keep the limits, they come back as proposal 1. As long as every pin is to today's owner, no pin or limit is refused if those territories keep the limits that would then hold. The exceptions are a call name that's in use, a connection with 16 calls open, a server that's short of memory, and `failed`.
-- *Earlier proposals can be had again.* A call remembers its first proposal and the 31 before the latest. It accepts a pin or a limit if one of those, or the latest, keeps all the pins and limits that would then hold.
+- *Valid territories are accepted.* If today's territories obey the rules and keep the limits, they come back as proposal 1. The scenario has to be within the sizes above, with no repeated or unknown id, no district that borders itself and no travel that's missing or left over. It can still be refused for a call name that's in use, a connection with 16 calls open or a server that's short of memory, or as `failed`.
+- *You can keep today's territories.* As long as every pin is to today's owner, a pin or a limit is accepted if today's territories obey the rules and keep the limits that would then hold.
+- *You can keep what you've been shown.* A call remembers its first proposal, its latest and the 31 before that. It accepts a pin or a limit if one of those keeps all the pins and limits that would then hold.
 
-**Where the proofs stop.** They don't say that work finishes or never panics, so they don't rule out `failed`, or a connection being closed. They rely on Stet's libraries for JSON, tasks and sockets. The rules about acknowledged pins and limits are proved of what's written to the connection. The others are proved of the replies that a connection's calls make, and passing those on is only tested. That earlier proposals can be had again, and that a limit leaves other people's alone, are proved of a call, once the request's ids have been found.
+**Where the proofs stop:**
+- They don't say that work finishes or never panics, so any request or call may get `failed`, and a connection may be closed.
+- They rely on Stet's libraries for JSON, tasks and sockets.
+- They begin once a whole line has arrived, and take each field's range and default from the code. Receiving lines, and that those ranges and defaults are the ones above, are only tested.
+- That proposals keep acknowledged pins and limits is proved of what's written to the connection. The other rules are proved of the replies as they're made, and sending those is only tested.
+- Two rules are proved only inside a call: that you can keep what you've been shown, and that a limit leaves other people's alone. For those, handing your request to its call is only tested.
 
 **Only tested:**
 - That every reply is sent, and in order, along with `stop`, setting deadlines and waking for them, the other time limits, the calls' turns, which pins wake a settled search, and the wording of errors.
 - That a panic or a limit ends only its own call or request. The tests plant a panic in a search and one in a pin, since no request is known to cause one, and run the built server short of memory. Receiving a line and writing a reply aren't contained, so running out of memory there still ends the connection.
 - That a bad scenario is refused, mending today's territories, and finding a plan for any other pin or limit.
-- How good the plans are. The search matches an exhaustive one on 500 small maps, with and without limits, and evens out 3,000 districts without going past today's longest trip. It needn't find the best plan in general.
+- How good the plans are. The search matches an exhaustive one on 500 small maps, with and without limits, and evens out 3,000 districts without going past today's longest trip. It needn't find the best plan in general, and `settled` doesn't mean that no better one exists.
 
 src/manager.tests rechecks the rules and the order of proposals from the request's ids, with code of its own, on generated maps, pins, limits and restores. test/largest.py rechecks the rules on what the built server sends, at the largest sizes.
 
