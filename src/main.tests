@@ -138,6 +138,20 @@ test "travel that's missing, left over or out of range is refused" with scenario
   })
 }
 
+test "travel that's out of range is told the range that's accepted" with scenarios {
+  with_server(() => {
+    for time in [-1, 0, 10_001, 86_400] {
+      expect send("a", line_map.replace("[30]", "[{time}]")) == [
+        `{"type":"error","call":"q","code":"bad_request","message":"\"districts[2].travel[0]\": must be 1 to 10000"}`,
+      ]
+    }
+
+    for time in [1, 10_000] {
+      expect gist(send("with {time}", line_map.replace("[30]", "[{time}]")))[0] == "q started"
+    }
+  })
+}
+
 test "a trip may equal its limit, and a person's own limit replaces the scenario's" with scenarios {
   with_server(() => {
     expect plans(send("a", with_max_trip(line_map, 70))).last()
