@@ -4,7 +4,7 @@ import random
 import ./proposal { Move, Proposal }
 import ./protocol { Limited, Pinned, Reply, Restored, Solve }
 import ./scenario { DistrictInput, Hours, Id, Percent, RepresentativeInput }
-import ./travel { Travel }
+import ./travel { GivenTravel }
 import ./trips { TripLimit }
 
 // A connected map of up to 12 districts, listed in no particular order. In one map of three, some
@@ -48,7 +48,7 @@ pub fn random_request(call: Id, seed: Int) -> Solve {
   tolerance_percent: Percent = if rng.chance(0.5) { 1 } else { 30 }
   if rng.chance(0.7) {
     for edit district in districts {
-      district.travel = district.neighbors.map(_ => Travel(1 + rng.below(5)))
+      district.travel = district.neighbors.map(_ => GivenTravel(1 + rng.below(5)))
     }
   }
 

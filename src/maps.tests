@@ -1,7 +1,7 @@
 // Scenarios for the tests, and a slow statement of the rules that shares nothing with plan.stet.
 import random
 import ./scenario { DistrictInput, Hours, RepresentativeInput, Scenario }
-import ./travel { Travel }
+import ./travel { GivenTravel }
 import ./trips { TripLimit }
 
 // A grid in which each letter is a district's owner (a is 0, b is 1 and so on), and a capital is a
@@ -72,7 +72,7 @@ pub fn small_map(seed: Int, allowance: Size? = none) -> Scenario {
 
   allowed = allowance else rng.below(10)
   for edit district in districts {
-    district.travel = district.neighbors.map(_ => Travel(1 + rng.below(4)))
+    district.travel = district.neighbors.map(_ => GivenTravel(1 + rng.below(4)))
   }
 
   representatives = List.filled_by(people, at => RepresentativeInput { id: "r{at}", home: "{at}" })
@@ -86,7 +86,7 @@ pub fn with_owners(scenario: Scenario, owners: [Size], allowance: Size) -> Scena
     DistrictInput {
       id: district.id,
       neighbors: district.neighbors.map(next => scenario.districts[next].id),
-      travel: district.travel,
+      travel: district.travel.map(time => GivenTravel(time)),
       hours: district.hours,
       accounts: district.accounts,
       owner: scenario.representatives[owners[at]].id,

@@ -1,7 +1,7 @@
 // What a manager asks about: the districts, who has them today, and how much may change.
 // Districts and representatives have ids on the wire, and go by their positions everywhere else.
 import json { Json }
-import ./travel { Travel }
+import ./travel { GivenTravel, Travel }
 import ./trips { TripLimit }
 import ./valid_input { are_distinct, has_known_neighbors, is_valid_today, leads_home }
 
@@ -21,7 +21,7 @@ pub type Percent = Decimal(2) where 0 <= it <= 100
 pub data DistrictInput is Json {
   id: Id,
   neighbors: List<Id>,
-  travel: List<Travel>? = none,
+  travel: List<GivenTravel>? = none,
   hours: VisitHours,
   accounts: Accounts = 1,
   owner: Id,

@@ -44,7 +44,7 @@ test "an empty or oversized scenario is refused" {
   expect refusal([crowded], [ann]) == "at most 1000000 neighbors may be listed in all"
 }
 
-fn timed(id: Id, neighbors: List<Id>, travel: List<Travel>) -> DistrictInput {
+fn timed(id: Id, neighbors: List<Id>, travel: List<GivenTravel>) -> DistrictInput {
   DistrictInput { ..district(id, neighbors), travel }
 }
 

@@ -2,7 +2,11 @@
 import ./scenario { DistrictInput, are_borders, lists, refuse }
 import ./valid_input { has_all_times_or_none, has_matching_travel }
 
-pub type Travel = u16 where 1 <= it <= 10_000
+const max_travel = 10_000
+
+// A time is read as an Int, or one that a u16 can't hold would be refused with that type's range.
+pub type GivenTravel = Int where 1 <= it <= max_travel
+pub type Travel = u16 where 1 <= it <= max_travel
 
 // Whether a border takes this long. That's the least time given for it, or 1 if no border has one.
 pub spec fn takes(districts: [DistrictInput], here: Int, there: Int, time: Int) -> Bool {
@@ -90,7 +94,7 @@ fn least_given(districts: [DistrictInput], positions: Map<Text, Size>) -> Map<(I
 
       there = positions.get(district.neighbors[at]) else panic("the borders have been found")
       key = border(here, there)
-      least[key] = min(time, least.get(key) else time)
+      least[key] = min(Travel(time), least.get(key) else Travel(time))
     }
   }
 
