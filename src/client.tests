@@ -1,8 +1,8 @@
 // A manager's side of the protocol, for the tests.
 import json
 import server/scenarios { write_bytes }
-import ./protocol { Limit, Pin, ProposalNumber, Reply, Request, Restore }
-import ./scenario { Id }
+import ./protocol { Limit, Pin, ProposalNumber, Reply, Request, Restore, Solve }
+import ./scenario { Accounts, DistrictInput, Hours, Id, RepresentativeInput }
 import ./trips { TripLimit }
 
 // Sends a line on the named connection, and returns the lines that arrive before the next pause.
@@ -60,6 +60,35 @@ pub const loop_map: Text = [
 pub fn with_max_trip(map: Str, max_trip: Int, allowance: Int = 5) -> Text {
   map.replace(`moved":5`, "moved\":{allowance},\"max_trip\":{max_trip}")
 }
+
+// Districts go from d0 by rows, and `describe` gives each column's hours, accounts and owner.
+fn two_person_grid(width: Size, height: Size, describe: fn(Int) -> (Int, Accounts, Id)) -> Solve {
+  districts = List.filled_by(width * height, at => {
+    (hours, accounts, owner) = describe(at % width)
+    var neighbors = List<Id>()
+    if at % width > 0 { neighbors.push("d{at - 1}") }
+    if at >= width { neighbors.push("d{at - width}") }
+    DistrictInput { id: "d{at}", neighbors, hours: Hours.units(100 * hours), accounts, owner }
+  })
+
+  middle_row = height / 2 * width
+  representatives: List<RepresentativeInput> = [
+    RepresentativeInput { id: "ann", home: "d{middle_row}" },
+    RepresentativeInput { id: "bo", home: "d{middle_row + width - 1}" },
+  ]
+  Solve { call: "q", districts, representatives, max_accounts_moved: 1_000 }
+}
+
+// Twelve districts in a row. Ann has the first, and eight with no hours lead to Bo's three.
+pub fn empty_road() -> Solve {
+  two_person_grid(
+    12,
+    1,
+    x => (if 1 <= x <= 8 { 0 } else { 10 }, 1, if x == 0 { "ann" } else { "bo" }),
+  )
+}
+
+pub fn line_for(request: Solve) -> Text { json.encode(Request.solve(request)) }
 
 pub fn pin(call: Id, district: Id, representative: Id? = none) -> Text {
   json.encode(Request.pin(Pin { call, district, representative }))

@@ -2,8 +2,8 @@
 import tasks
 import server/scenarios { checkpoint, send_sigterm, wait, write_bytes }
 import ./client {
-  exchange, gist, limit, line_map, loop_map, pin, plans, receive, restore, send, short_map, solve,
-  stop, with_max_trip,
+  empty_road, exchange, gist, line_for, limit, line_map, loop_map, pin, plans, receive, restore,
+  send, short_map, solve, stop, with_max_trip,
 }
 import ./scenario { Id }
 
@@ -456,7 +456,28 @@ test "a mistake after a byte-order mark doesn't end the connection's other calls
   })
 }
 
-test "a line that names no call closes the connection" with scenarios {
+test "a stray line is refused, and closes the connection only once no call is open" with scenarios {
+  with_server(() => {
+    _ = send("a", line_for(empty_road()))
+    expect gist(send("a", pin("q", "d4", "bo")))[0].starts_with("q pinned d4 bo")
+    for stray in [
+      "",
+      `{"type":"pin","call":"q","district":"d5",}`,
+      `{"type":"pin","district":"d5"}`,
+      `{"type":"limit","call":"q","representative":"bo","max_trip":NaN}`,
+      stop("x".repeat(65))[..],
+    ] {
+      expect gist(send("a", stray)) == ["- bad_request"]
+    }
+
+    expect gist(send("a", pin("q", "d4", "ann"))) == ["q bad_pin"]
+    expect gist(send("a", stop("q"))) == ["q stopped"]
+    reply = write_bytes("a", "\n", 1s)
+    expect reply.bytes().starts_with(`{"type":"error","code":"bad_request",`) and reply.is_closed()
+  })
+}
+
+test "a first line that names no call closes the connection" with scenarios {
   with_server(() => {
     reply = write_bytes("a", "hello\n{solve("q")}\n", 1s)
     expect reply.bytes().starts_with(`{"type":"error","code":"bad_request",`)
