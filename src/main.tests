@@ -477,6 +477,34 @@ test "a stray line is refused, and closes the connection only once no call is op
   })
 }
 
+// Any bytes but a newline, in place of part of a valid request.
+data Damage { request: u8, from: u8, size: u8, bytes: List<u8> }
+
+fn damaged_line(damage: Damage) -> List<u8> {
+  requests = [solve("r"), pin("q", "d"), limit("q", "ann", 9), restore("q", 1), stop("q")]
+  request = requests[damage.request % requests.size].bytes
+  from = damage.from % request.size
+  rest = request[from..][min(Int(damage.size), request.size - from)..]
+  concat([request[..from], damage.bytes.filter(byte => byte != '\n'), rest, "\n"])
+}
+
+test "no line that's refused as bad_request costs a call, a pin, a limit or a proposal" (
+  damage: Damage,
+) with scenarios {
+  with_server(() => {
+    for connection in ["clumsy", "careful"] {
+      _ = send(connection, [line_map, limit("q", "bo", 70), pin("q", "b")].join("\n"))
+    }
+
+    reply = write_bytes("clumsy", damaged_line(damage), 1s)
+    if not reply.bytes().contains(`"code":"bad_request"`) { return }
+    expect not reply.is_closed()
+    for request in [pin("q", "b", "bo"), restore("q", 2), restore("q", 1), stop("q"), stop("r")] {
+      expect send("clumsy", request) == send("careful", request)
+    }
+  })
+}
+
 test "a first line that names no call closes the connection" with scenarios {
   with_server(() => {
     reply = write_bytes("a", "hello\n{solve("q")}\n", 1s)

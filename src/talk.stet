@@ -5,6 +5,7 @@ import net
 import tasks
 import server/listener
 import ./protocol { Refusal, Reply }
+import ./scenario { Id }
 import ./session { Session }
 import ./writer { Writer, keeps_promises, turn_keeps_promises }
 
@@ -28,10 +29,16 @@ pub fn handle_connection(edit connection: listener.Connection) {
     listener.Connection.wait_for_more_input_or,
   ]
 
-  converse(edit connection, Session.new())
+  var session = Session.new()
+  converse(edit connection, edit session)
 }
 
-fn converse(edit connection: listener.Connection, take session: Session) {
+fn converse(edit connection: listener.Connection, edit session: Session) {
+  // Whatever a line says, the server never chooses to hang up on an open call.
+  claim if succeeds {
+    every id: Id { not session.has(id) }
+  }
+
   var writer = Writer.new(), lines = LineReader {}, next_round_at = Clock.monotonic()
   loop {
     invariant keeps_promises(session, writer.sent)

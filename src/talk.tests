@@ -22,7 +22,8 @@ fn serve_with_a_bug() -> u8 {
     _ => {},
     connection => {
       wants_bug = connection.read_line(9) == "bug"
-      converse(edit connection, if wants_bug { session_with_a_bug() } else { Session.new() })
+      var session = if wants_bug { session_with_a_bug() } else { Session.new() }
+      converse(edit connection, edit session)
     },
     send_goodbye,
   )
