@@ -1,7 +1,7 @@
 # Notes
 
 ## Open questions
-- Should a restore be able to lift a pin or a limit? The ticket lets a manager ask for any remembered proposal, but one from before a pin or a limit may break it. Rules 4 and 7 forbid proposing that, and rule 10 forbids mending it, so for now it's refused as `bad_restore`.
+None.
 
 ## Rules that must always hold
 1. In every proposal, each district has exactly one representative.
@@ -15,7 +15,8 @@
 9. A limit never costs me a pin, a connected territory, or more accounts than I allowed.
 10. A restored proposal has exactly the territories of the one that I asked for.
 11. After a restore, nothing else is proposed for that call until I send it another request.
-12. A refused restore changes nothing.
+12. A refused restore changes nothing, and no restore lifts a pin or a limit.
+13. A line that's refused as `bad_request` costs me no open call, pin, limit or remembered proposal.
 
 ## Other rules that a user would notice
 - A pin is to today's owner, unless it names someone else.

@@ -37,7 +37,7 @@ Each message is a JSON object on one line. Its `type` says what it is, and its `
 | `restored` | The call has gone back. It has the number that you asked for, as `from`, and that of the `proposal` that now stands. That's a new one unless the latest has those territories already, and a new one comes next. `settled` always follows. |
 | `settled` | The search has stopped finding anything better, or is resting after a restore. You can still pin, change a limit, restore, or stop. |
 | `done` | The call is over. It has a `reason` (`time_up`, `stopped`, or `failed` if its search hit a bug or a limit) and the number of `proposals`. |
-| `error` | A request was refused, and nothing changed. It has a `code` and a `message`. If it has no `call`, the connection then closes. |
+| `error` | A request was refused, and nothing changed. It has a `code` and a `message`. It has no `call` if the line's call can't be read, and then the connection closes unless a call is open on it. |
 
 A proposal looks like this, on one line:
 
@@ -61,7 +61,7 @@ A district's trip is the least total travel from its representative's home, stay
 | `call_in_use`, `unknown_call` | That call is already open, or isn't. |
 | `busy` | The connection has too many calls open, or the server is full. |
 | `failed` | The server hit a bug or a limit on this request. Open calls carry on. |
-| `too_long`, `idle`, `shutting_down` | These end the connection. |
+| `too_long`, `idle`, `shutting_down` | These end the connection. No other error does while a call is open on it. |
 
 A connection may have 16 calls open, for up to 3,600 seconds each, and a line may have 16 MiB. A scenario may have 50,000 districts, 1,000 representatives and 1,000,000 listed neighbors. A district may have up to 1,000,000 accounts and as many hours, to two decimal places. Travel is a whole number from 1 to 10,000, and `max_trip` is one from 0 to 1,000,000,000. A restore's `proposal` is one from 1 to 1,000,000,000. An id has 1 to 64 bytes, with no tab, newline or other character below a space. Keep reading as you send: while its replies are blocked, the server takes in at most 64 MiB of requests, and less if it's short of memory.
 
@@ -82,7 +82,7 @@ What the search finds is also checked to be better than the latest proposal, and
 - *Your pins.* `pinned` names the district and the representative that you asked for. From then until that call's `done`, every proposal that's sent for it lists the district once, under that representative. A pin makes a new proposal only if the latest one doesn't honor it.
 - *Your limits.* `limited` names the representative and the limit that you asked for. From then until their next `limited` or that call's `done`, no proposal that's sent for it shows them a longer trip. A limit makes a new proposal only if the latest one breaks it, and changes no pin and nobody else's limit.
 - *Your restores.* A restore is accepted just when the call remembers that proposal and it keeps the pins and limits that now hold, unless the request is refused as `failed`. `restored` names the number that you asked for, and the proposal that then stands gives every district to the same person as that one did. It's a new proposal just when the latest differs, and `settled` follows. Nothing else is then proposed for that call until another request names it, and its deadline is unchanged.
-- *Your other calls.* A request changes only the call that it names, a round of the search changes only one call, and a refused request changes nothing. But a line that isn't JSON or has no valid `call`, even a blank one, closes the connection and so ends all its calls. Calls also share time and memory, so one can slow another, or make it end as `failed`.
+- *Your other calls.* A request changes only the call that it names, a round of the search changes only one call, and a refused request changes nothing. Whatever a line says, the server doesn't hang up in answer to it while a call is open. But calls share time and memory, so one can slow another, or make it end as `failed`.
 - *Your time.* When the server looks for calls whose time is up, it ends exactly those whose deadline has passed.
 - *Valid territories are accepted.* If today's territories obey the rules and keep the limits, they come back as proposal 1. The scenario has to be within the sizes above, with no repeated or unknown id, no district that borders itself and no travel that's missing or left over. It can still be refused for a call name that's in use, a connection with 16 calls open or a server that's short of memory, or as `failed`.
 - *You can keep today's territories.* As long as every pin is to today's owner, a pin or a limit is accepted if today's territories obey the rules and keep the limits that would then hold.

@@ -64,7 +64,7 @@ pub spec fn Limited.replaces(self, earlier: Limited) -> Bool {
   @call == earlier.call and @representative == earlier.representative
 }
 
-// A refusal that names no call is about the whole connection, and is the last thing sent on it.
+// A refusal names no call if it's about the whole connection, or a line whose call can't be read.
 pub data Refusal { call: Id? = none, code: Code, message: Text }
 
 pub type Code =

@@ -459,6 +459,8 @@ pub fn Session.expire(edit self) -> List<Reply> {
   replies
 }
 
+pub fn Session.has_open_call(self) -> Bool { not @calls.is_empty() }
+
 pub fn Session.is_searching(self) -> Bool { @calls.any(open => not open.call.is_settled()) }
 
 pub fn Session.next_deadline(self) -> MonotonicTime? {

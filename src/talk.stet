@@ -71,7 +71,8 @@ fn converse(edit connection: listener.Connection, edit session: Session) {
       writer.send(edit connection, replies)
 
       // A client whose line names no call may be speaking some other protocol.
-      if replies is [:error(refusal)] and refusal.call is none { return }
+      names_no_call = replies is [:error(refusal)] and refusal.call is none
+      if names_no_call and not session.has_open_call() { return }
     }
   }
 }
