@@ -30,6 +30,33 @@ fn serve_with_a_bug() -> u8 {
   0
 }
 
+fn serve_one_connection() -> u8 {
+  _ = listener.serve(
+    "127.0.0.1",
+    8090,
+    listener.Options { ..options, max_connections: 1 },
+    _ => {},
+    connection => handle_connection(edit connection),
+    send_goodbye,
+  )
+  0
+}
+
+test "a slow line doesn't cost a connection with a call open its place on a full server"
+    with scenarios {
+  scenarios.run(serve_one_connection, () => {
+    _ = ask("slow", solve("q").replace(`"solve",`, `"solve","seconds":300,`))
+    for _ in 0..5 {
+      expect client.exchange("slow", " ").is_empty()
+      scenarios.wait(20s)
+    }
+
+    refusal = scenarios.write_bytes("newcomer", solve("q") + "\n", 10s)
+    expect refusal.bytes().starts_with(`{"type":"error","code":"busy",`)
+    expect ask("slow", stop("q")) == ["q stopped"]
+  })
+}
+
 fn ask(connection: Str, line: Str) -> List<Text> { gist(client.send(connection, line)) }
 
 test "a search that suggests an invalid plan ends its own call, and no other" with scenarios {

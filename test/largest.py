@@ -407,7 +407,27 @@ def test_searches_that_outgrow_memory_spare_a_small_call():
     assert encode("done", "q", reason="stopped", proposals=call.latest["number"]) in call.lines
 
 
+def test_lines_that_there_is_no_room_for_spare_open_calls():
+    calls = [Call(make_scenario(grid(5, 5), 2, 0.1)) for _ in range(8)]
+    for call in calls:
+        call.socket.sendall(b" " * (15 << 20))
+    for _ in range(8):
+        time.sleep(1)
+        for call in calls:
+            call.socket.sendall(b" ")
+
+    refusals = []
+    for call in calls:
+        call.send("stop")
+        reply = call.read_until("done", "error")
+        if reply["type"] == "error":
+            refusals.append((reply.get("call"), reply["code"]))
+            call.stop()
+    assert set(refusals) == {(None, "busy")}
+
+
 MEMORY_LIMITS = {
+    test_lines_that_there_is_no_room_for_spare_open_calls: "256M",
     test_request_too_large_for_memory_spares_other_calls: "256M",
     test_searches_that_outgrow_memory_spare_a_small_call: "256M",
 }
