@@ -59,7 +59,7 @@ A district's trip is the least total travel from its representative's home, stay
 | `bad_restore` | The proposal isn't yet made, is no longer remembered, or breaks a pin or a limit that now holds. The message says which. |
 | `no_plan` | No plan was found that obeys the rules, for this scenario or with this pin or limit. If a scenario has districts that are too far today, the message names one, with its trip and its limit. |
 | `call_in_use`, `unknown_call` | That call is already open, or isn't. |
-| `busy` | The connection has too many calls open, or the server is full. |
+| `busy` | The connection has too many calls open, or the server is full. If there was no room to receive the line, the error has no `call`. |
 | `failed` | The server hit a bug or a limit on this request. Open calls carry on. |
 | `too_long`, `idle`, `shutting_down` | These end the connection. No other error does while a call is open on it. |
 
@@ -105,4 +105,4 @@ src/manager.tests rechecks the rules and the order of proposals from the request
 
 ## Code
 
-A request goes from src/talk.stet (the connection) through session.stet (its calls) to call.stet (one scenario, with its pins and limits), and replies leave through writer.stet. plan.stet has the rules and the check, travel.stet reads the borders' times, and trips.stet defines and measures trips. search.stet and repair.stet suggest plans, by making the trades in board.stet. Under a limit, reach.stet keeps each trade within it, and handover.stet mends what's too far. valid_input.stet and session_terms.stet are only for proofs.
+A request goes from src/lines.stet (receiving) and talk.stet (the connection) through session.stet (its calls) to call.stet (one scenario, with its pins and limits), and replies leave through writer.stet. plan.stet has the rules and the check, travel.stet reads the borders' times, and trips.stet defines and measures trips. search.stet and repair.stet suggest plans, by making the trades in board.stet. Under a limit, reach.stet keeps each trade within it, and handover.stet mends what's too far. valid_input.stet and session_terms.stet are only for proofs.

@@ -384,6 +384,19 @@ test "a call ends when its time is up, even with half a request waiting" with sc
   })
 }
 
+test "a line may arrive in pieces, with or without a call open" (cuts: (u8, u8)) with scenarios {
+  with_server(() => {
+    for call in ["q", "r"] {
+      line = solve(call) + "\r\n"
+      second = line.size - 1 - cuts.0
+      first = max(second - cuts.1, 0)
+      expect exchange("a", line[..first]).is_empty()
+      expect exchange("a", line[first..second]).is_empty()
+      expect gist(exchange("a", line[second..])).has("{call} #2 ab|cd")
+    }
+  })
+}
+
 test "each call ends at its own time" with scenarios {
   with_server(() => {
     _ = send("a", solve("long").replace(`"solve",`, `"solve","seconds":50,`))

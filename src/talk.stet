@@ -4,14 +4,13 @@
 import net
 import tasks
 import server/listener
+import ./lines { LineReader, max_line_size }
 import ./protocol { Refusal, Reply }
 import ./scenario { Id }
 import ./session { Session }
 import ./writer { Writer, keeps_promises, turn_keeps_promises }
 
-const max_line_size = 16 << 20
 const pause_between_rounds = 5ms  // in which requests are answered
-const never_woken = tasks.Notify.new()
 
 pub const options: listener.Options = listener.Options {
   shutdown_timeout: 4s,
@@ -26,7 +25,7 @@ pub fn handle_connection(edit connection: listener.Connection) {
   claim never uses network.io except [
     Writer.write,
     listener.Connection.read_line,
-    listener.Connection.wait_for_more_input_or,
+    listener.Connection.wait_for_input_or,
   ]
 
   var session = Session.new()
@@ -39,7 +38,7 @@ fn converse(edit connection: listener.Connection, edit session: Session) {
     every id: Id { not session.has(id) }
   }
 
-  var writer = Writer.new(), lines = LineReader {}, next_round_at = Clock.monotonic()
+  var writer = Writer.new(), reader = LineReader.new(), next_round_at = Clock.monotonic()
   loop {
     invariant keeps_promises(session, writer.sent)
 
@@ -55,7 +54,7 @@ fn converse(edit connection: listener.Connection, edit session: Session) {
 
     connection.mark_idle()
     deadline = if session.is_searching() { next_round_at } else { session.next_deadline() }
-    received = lines.read(edit connection, deadline)
+    received = reader.read(edit connection, deadline)
     spec before_expiry = session
     ended = session.expire()
 
@@ -64,7 +63,10 @@ fn converse(edit connection: listener.Connection, edit session: Session) {
     writer.send(edit connection, ended)
     if received is some(line) {
       spec before_request = session
-      replies = session.answer(line)
+      replies: List<Reply> = match line {
+        :whole(bytes) => session.answer(bytes)
+        :dropped => [:error(Refusal { code: :busy, message: "the server is short of memory" })]
+      }
 
       // A pin is held by the time that it's acknowledged.
       proof turn_keeps_promises(writer.sent, before_request, session, replies)
@@ -75,30 +77,6 @@ fn converse(edit connection: listener.Connection, edit session: Session) {
       if names_no_call and not session.has_open_call() { return }
     }
   }
-}
-
-// Remembers how much of a partial line has no newline, so that a long one is scanned only once.
-type LineReader { scanned: Size = 0 }
-
-// Returns none if no whole line has arrived by the deadline. Without one, the listener's idle
-// timeout applies.
-fn LineReader.read(
-  edit self,
-  edit connection: listener.Connection,
-  deadline: MonotonicTime?,
-) -> List<u8>? {
-  while deadline is some(until) and not connection.buffered()[@scanned..].has('\n') {
-    @scanned = connection.buffered_size()
-    if @scanned > max_line_size + "\r".size { fail listener.EndReason.too_long }
-    time_left = until - Clock.monotonic()
-    if time_left <= 0s { return none }
-    if connection.wait_for_more_input_or(never_woken, time_left, () => false) is not :input {
-      return none
-    }
-  }
-
-  @scanned = 0
-  connection.read_line(max_line_size)
 }
 
 pub fn send_goodbye(socket: net.Conn, reason: listener.EndReason) {

@@ -212,6 +212,18 @@ class Call:
         assert abs(proposal["imbalance_hours"] - deviation) < 0.00501
 
 
+def open_resting_call(client, lines, name, scenario):
+    """Returns the error's code, if the call is refused."""
+    client.sendall(encode("solve", name, seconds=600, **scenario))
+    while (reply := json.loads(lines.readline()))["type"] not in ("started", "error"):
+        pass
+    if reply["type"] == "error":
+        return reply["code"]
+    client.sendall(encode("restore", name, proposal=1))
+    while json.loads(lines.readline())["type"] != "restored":
+        pass
+
+
 def undo_moves(scenario, pin_count):
     """Pins moved districts back to today's owners while the search runs, which always succeeds."""
     call = Call(scenario)
@@ -375,6 +387,17 @@ def test_line_over_the_limit():
     assert call.read_until("error")["code"] == "too_long"
 
 
+def test_longest_line_with_its_ending_in_two_parts():
+    call = Call(make_scenario(grid(5, 5), 2, 0.1))
+    pin = encode("pin", "q", district="d0").strip()
+    for ending, kind in [(b"\r", "pinned"), (b" ", "error")]:
+        call.socket.sendall(pin.ljust(16 << 20) + ending)
+        time.sleep(0.5)
+        call.socket.sendall(b"\n")
+        reply = call.read_until(kind)
+    assert reply["code"] == "too_long"
+
+
 def test_request_too_large_for_memory_spares_other_calls():
     call = Call(make_scenario(grid(5, 5), 2, 0.1))
     huge = make_scenario(grid(5, 5), 2, 0.1)
@@ -409,6 +432,11 @@ def test_searches_that_outgrow_memory_spare_a_small_call():
 
 def test_lines_that_there_is_no_room_for_spare_open_calls():
     calls = [Call(make_scenario(grid(5, 5), 2, 0.1)) for _ in range(8)]
+    ballast = make_scenario(grid(100, 100), 1, 0)
+    for call in calls:
+        call.read_until("settled")
+        for number in range(4):
+            open_resting_call(call.socket, call.lines, f"ballast{number}", ballast)
     for call in calls:
         call.socket.sendall(b" " * (15 << 20))
     for _ in range(8):
