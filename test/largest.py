@@ -212,18 +212,6 @@ class Call:
         assert abs(proposal["imbalance_hours"] - deviation) < 0.00501
 
 
-def open_resting_call(client, lines, name, scenario):
-    """Returns the error's code, if the call is refused."""
-    client.sendall(encode("solve", name, seconds=600, **scenario))
-    while (reply := json.loads(lines.readline()))["type"] not in ("started", "error"):
-        pass
-    if reply["type"] == "error":
-        return reply["code"]
-    client.sendall(encode("restore", name, proposal=1))
-    while json.loads(lines.readline())["type"] != "restored":
-        pass
-
-
 def undo_moves(scenario, pin_count):
     """Pins moved districts back to today's owners while the search runs, which always succeeds."""
     call = Call(scenario)
@@ -398,69 +386,6 @@ def test_longest_line_with_its_ending_in_two_parts():
     assert reply["code"] == "too_long"
 
 
-def test_request_too_large_for_memory_spares_other_calls():
-    call = Call(make_scenario(grid(5, 5), 2, 0.1))
-    huge = make_scenario(grid(5, 5), 2, 0.1)
-    huge["districts"][0]["neighbors"] = ["x"] * 4_000_000
-    call.socket.sendall(encode("solve", "huge", **huge))
-    refusal = call.read_until("error")
-    assert (refusal["call"], refusal["code"]) == ("huge", "failed"), refusal
-    call.stop()
-
-
-def test_searches_that_outgrow_memory_spare_a_small_call():
-    call = Call(make_scenario(grid(5, 5), 2, 0.1))
-    call.read_until("settled")
-    scenario = make_scenario(grid(250, 200), 1000, 0.1, id_size=64)
-    growing = {f"large{number}" for number in range(9)}
-    requests = b"".join(encode("solve", name, seconds=600, **scenario) for name in growing)
-    full_grown = set()
-    with ThreadPoolExecutor(1) as pool:
-        pool.submit(call.socket.sendall, requests)
-        while growing:
-            reply = json.loads(call.lines.readline())
-            # By now, a call remembers as many plans as it ever will.
-            if reply.get("number") == 33:
-                full_grown.add(reply["call"])
-            if reply["call"] in full_grown or reply["type"] in ("error", "done"):
-                growing.discard(reply["call"])
-
-    assert full_grown
-    call.send("stop")
-    assert encode("done", "q", reason="stopped", proposals=call.latest["number"]) in call.lines
-
-
-def test_lines_that_there_is_no_room_for_spare_open_calls():
-    calls = [Call(make_scenario(grid(5, 5), 2, 0.1)) for _ in range(8)]
-    ballast = make_scenario(grid(100, 100), 1, 0)
-    for call in calls:
-        call.read_until("settled")
-        for number in range(4):
-            open_resting_call(call.socket, call.lines, f"ballast{number}", ballast)
-    for call in calls:
-        call.socket.sendall(b" " * (15 << 20))
-    for _ in range(8):
-        time.sleep(1)
-        for call in calls:
-            call.socket.sendall(b" ")
-
-    refusals = []
-    for call in calls:
-        call.send("stop")
-        reply = call.read_until("done", "error")
-        if reply["type"] == "error":
-            refusals.append((reply.get("call"), reply["code"]))
-            call.stop()
-    assert set(refusals) == {(None, "busy")}
-
-
-MEMORY_LIMITS = {
-    test_lines_that_there_is_no_room_for_spare_open_calls: "256M",
-    test_request_too_large_for_memory_spares_other_calls: "256M",
-    test_searches_that_outgrow_memory_spare_a_small_call: "256M",
-}
-
-
 @contextmanager
 def running_server(memory):
     command = [os.environ["PROGRAM"], "--listen", f"127.0.0.1:{PORT}"]
@@ -474,14 +399,14 @@ def running_server(memory):
     assert server.returncode == 0
 
 
-def main():
-    for name, test in globals().items():
+def run_tests(definitions):
+    for name, test in definitions.items():
         if name.startswith("test_"):
             started = time.monotonic()
-            with running_server(MEMORY_LIMITS.get(test)):
+            with running_server(getattr(test, "memory", None)):
                 test()
             print(f"{name}: {time.monotonic() - started:.1f}s", flush=True)
 
 
 if __name__ == "__main__":
-    main()
+    run_tests(globals())
