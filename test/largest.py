@@ -92,6 +92,18 @@ def make_drawn_scenario(borders, owners, homes, allowance):
     }
 
 
+def make_blocks(width, height, allowance):
+    """Gives each person a block 25 wide and 20 high, with 10, 15 or 20 hours in each district."""
+    across = width // 25
+    owners = [y // 20 * across + x // 25 for y in range(height) for x in range(width)]
+    homes = [y * width + x for y in range(10, height, 20) for x in range(12, width, 25)]
+    borders = [(at, to) for at, near in enumerate(grid(width, height)) for to in near if to < at]
+    scenario = make_drawn_scenario(borders, owners, homes, allowance)
+    for district, owner in zip(scenario["districts"], owners):
+        district["hours"] = 10 + 5 * (owner % 3)
+    return scenario
+
+
 def connect():
     return socket.create_connection(("127.0.0.1", PORT), timeout=120)
 

@@ -1,0 +1,53 @@
+#!/usr/bin/env -S python3 -B
+"""Fills the built server with new calls, while one of the largest size is searching."""
+import json
+import time
+from concurrent.futures import ThreadPoolExecutor
+from contextlib import ExitStack, contextmanager
+from itertools import count
+
+from largest import connect, encode, make_blocks, run_tests
+from memory import open_resting_call, with_memory
+
+
+@contextmanager
+def large_call_that_goes_on_searching():
+    scenario = make_blocks(250, 200, 10_000)
+    kinds = []
+    with connect() as client, client.makefile("rb") as lines, ThreadPoolExecutor(1) as pool:
+
+        def read_to_the_end():
+            while not (line := lines.readline()).startswith(b'{"type":"done"'):
+                kinds.append(line.split(b'"', 4)[3])
+            return json.loads(line)
+
+        client.sendall(encode("solve", "q", tolerance_percent=0, seconds=200, **scenario))
+        assert lines.readline() == encode("started", "q")
+        ending = pool.submit(read_to_the_end)
+        try:
+            yield
+        finally:
+            client.sendall(encode("stop", "q"))
+        assert ending.result()["reason"] == "stopped", ending.result()
+        assert set(kinds) == {b"proposal"}
+
+
+def open_calls_until_refused(connections, scenario):
+    for number in count():
+        if number % 16 == 0:
+            client = connections.enter_context(connect())
+            lines = connections.enter_context(client.makefile("rb"))
+        if code := open_resting_call(client, lines, f"new{number}", scenario):
+            assert code == "busy", code
+            return number
+
+
+@with_memory("512M")
+def test_newcomers_are_refused_before_a_large_call_ends():
+    with ExitStack() as connections, large_call_that_goes_on_searching():
+        assert open_calls_until_refused(connections, make_blocks(100, 100, 0)) > 16
+        time.sleep(10)
+
+
+if __name__ == "__main__":
+    run_tests(globals())
