@@ -70,11 +70,12 @@ fn Unfinished.add(edit self, bytes: [u8]) {
   if not @is_dropped { @kept.extend(bytes) }
 }
 
-// Once three quarters of memory is in use, the runtime stops a task that takes much more.
+// The runtime stops a task whose growth nears three quarters of memory. What's in use is only
+// sampled, so this leaves room for two more such lines.
 fn has_room_for_a_long_line() -> Bool {
   limit = runtime.read(:memory_limit) else return true
   used = runtime.read(:memory) else return true
-  used + max_unfinished_size <= limit / 4 * 3
+  used + 3 * max_unfinished_size <= limit / 4 * 3
 }
 
 // Returns whether any came by the deadline.

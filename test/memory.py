@@ -61,9 +61,9 @@ def test_searches_that_outgrow_memory_spare_a_small_call():
     assert encode("done", "q", reason="stopped", proposals=call.latest["number"]) in call.lines
 
 
-@with_memory("256M")
+@with_memory("384M")
 def test_lines_that_there_is_no_room_for_spare_open_calls():
-    calls = [Call(make_scenario(grid(5, 5), 2, 0.1)) for _ in range(8)]
+    calls = [Call(make_scenario(grid(5, 5), 2, 0.1)) for _ in range(12)]
     ballast = make_scenario(grid(100, 100), 1, 0)
     for call in calls:
         call.read_until("settled")
