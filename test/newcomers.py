@@ -4,9 +4,9 @@ import json
 import time
 from concurrent.futures import ThreadPoolExecutor
 from contextlib import ExitStack, contextmanager
-from itertools import count
+from itertools import count, repeat
 
-from largest import connect, encode, make_blocks, run_tests
+from largest import connect, encode, make_blocks, make_drawn_scenario, run_tests, with_travel
 from memory import open_resting_call, with_memory
 
 
@@ -47,6 +47,29 @@ def test_newcomers_are_refused_before_a_large_call_ends():
     with ExitStack() as connections, large_call_that_goes_on_searching():
         assert open_calls_until_refused(connections, make_blocks(100, 100, 0)) > 16
         time.sleep(10)
+
+
+@with_memory("512M")
+def test_no_size_or_crowd_of_newcomers_ends_a_large_call():
+    borders = [(at, hub) for at in range(20, 50_000) for hub in range(20)]
+    scenarios = [
+        with_travel(make_drawn_scenario(borders, [0] * 50_000, [0], 0), 10_000),
+        make_blocks(250, 200, 0),
+        make_blocks(75, 60, 0),
+    ]
+    with ExitStack() as connections, large_call_that_goes_on_searching():
+        with ThreadPoolExecutor(4) as pool:
+            crowd = [make_blocks(100, 100, 0)] * 4
+            assert sum(pool.map(open_calls_until_refused, repeat(connections), crowd)) > 16
+        for scenario in scenarios:
+            open_calls_until_refused(connections, scenario)
+
+    # What they held comes free again, and the largest newcomers take it up.
+    time.sleep(1)
+    with ExitStack() as connections, large_call_that_goes_on_searching():
+        for scenario in scenarios:
+            open_calls_until_refused(connections, scenario)
+        time.sleep(1)
 
 
 if __name__ == "__main__":
