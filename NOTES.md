@@ -39,7 +39,8 @@ None.
 - If the server hits a bug in one call, that call ends as `failed`, or that request is refused, and the connection's other calls carry on.
 - Anyone who can reach the port may call. Nothing is saved, and a connection sees only its own calls.
 - Parsing a request, starting a call, a pin, a limit, a restore and a round of a search may each use 20 seconds of processor time. Past that, the request is refused or the call ends, as `failed`.
-- A scenario is refused as `busy` unless the server has 2 KB to spare for each of its districts. A call that's searching ends as `failed` once there's less than 1 KB for each, so large calls end first, whoever's they are.
+- If accepted calls outgrow memory, one that's searching ends as `failed` once there's less than 1 KB to spare for each of its districts. So large calls end first, whoever's they are.
+- While a call is open, a line of over 1 MiB that there's no memory to receive is skipped, and refused as `busy` when it ends.
 - A call's time runs from when it's accepted, and the calls on a connection take turns to search.
 - Among plans that are equally even and move as many accounts, the one that moves fewer districts wins.
 - With no pins, restores or changes of limit, the same scenario and seed give the same proposals, as far as the time allows.

@@ -65,6 +65,8 @@ A district's trip is the least total travel from its representative's home, stay
 
 A connection may have 16 calls open, for up to 3,600 seconds each, and a line may have 16 MiB. A scenario may have 50,000 districts, 1,000 representatives and 1,000,000 listed neighbors. A district may have up to 1,000,000 accounts and as many hours, to two decimal places. Travel is a whole number from 1 to 10,000, and `max_trip` is one from 0 to 1,000,000,000. A restore's `proposal` is one from 1 to 1,000,000,000. An id has 1 to 64 bytes, with no tab, newline or other character below a space. Keep reading as you send: while its replies are blocked, the server takes in at most 64 MiB of requests, and less if it's short of memory.
 
+A new call of any size is refused as `busy` unless it leaves 150 MB to spare, which is room for a call of the largest size to go on. Calls may use 70% of the server's memory, which is the machine's unless `STET_MEMORY` sets it, so give the server at least 256 MB. Calls that were accepted can still outgrow it, and so can several of the largest requests that arrive together. Then a call or a request gets `failed`.
+
 ## What's proved, and what isn't
 
 **Checked on every plan.** The code that searches for plans and mends territories only makes suggestions, and isn't proved. Each suggestion goes through a check before it's proposed. It's proved that the check passes exactly the plans that obey these rules, and that a call's current plan always does:

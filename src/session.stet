@@ -24,6 +24,10 @@ const max_cpu_per_turn = 20s  // several times what the hardest pin takes
 // end the connection, so a call searches only while there's this much to spare.
 const sending_room_per_district = 1_000
 
+// A call of the largest size needs a third of this to search. The rest is for the plans that it
+// comes to remember, and for parsing the largest request so that it can be refused.
+const room_kept_from_newcomers = 150_000_000
+
 data OpenCall { call: Call, deadline: MonotonicTime }
 
 pub type Session { calls: List<OpenCall> = [] }  // in the order of their turns to search
@@ -144,12 +148,10 @@ fn Session.solve(edit self, request: Solve) -> List<Reply> {
     fail Refusal { call: id, code: :busy, message: "{max_open_calls} calls are already open" }
   }
 
-  // A new call needs room for its scenario and its plans too.
-  if not config.has_memory_for_growth(2 * sending_room_per_district * request.districts.size) {
-    fail Refusal { call: id, code: :busy, message: "the server is short of memory" }
-  }
-
+  // Other connections may take the room while this call starts, so look again once it has.
+  check_room_for_newcomer(id)
   call = start_contained(request)
+  check_room_for_newcomer(id)
   replies: List<Reply> = [:started(CallName { call: id }), :proposal(call.proposal())]
   @calls.push(OpenCall {
     call,
@@ -157,6 +159,12 @@ fn Session.solve(edit self, request: Solve) -> List<Reply> {
   })
 
   replies
+}
+
+fn check_room_for_newcomer(id: Id) {
+  if not config.has_memory_for_growth(room_kept_from_newcomers) {
+    fail Refusal { call: id, code: :busy, message: "the server is short of memory" }
+  }
 }
 
 // These claims spare the proof of `solve` from looking inside `contain`.
