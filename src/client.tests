@@ -62,7 +62,11 @@ pub fn with_max_trip(map: Str, max_trip: Int, allowance: Int = 5) -> Text {
 }
 
 // Districts go from d0 by rows, and `describe` gives each column's hours, accounts and owner.
-fn two_person_grid(width: Size, height: Size, describe: fn(Int) -> (Int, Accounts, Id)) -> Solve {
+pub fn two_person_grid(
+  width: Size,
+  height: Size,
+  describe: fn(Int) -> (Int, Accounts, Id),
+) -> Solve {
   districts = List.filled_by(width * height, at => {
     (hours, accounts, owner) = describe(at % width)
     var neighbors = List<Id>()
@@ -104,10 +108,14 @@ pub fn restore(call: Id, proposal: ProposalNumber) -> Text {
 
 pub fn stop(call: Str) -> Text { `{"type":"stop","call":"` + call + `"}` }
 
+pub fn decoded(line: Str) -> Reply {
+  json.try_decode<Reply>(line) else panic("not a reply: {line}")
+}
+
 // Shortens each reply to its call and its gist. A proposal's gist is its number and its
 // territories.
 pub fn gist(lines: [Text]) -> List<Text> {
-  lines.map(line => match json.try_decode<Reply>(line) else panic("not a reply: {line}") {
+  lines.map(line => match decoded(line) {
     :started(reply) => "{reply.call} started"
     :proposal(reply) => {
       territories = reply.territories.map(territory => territory.districts.join(""))

@@ -1,10 +1,12 @@
 // These tests run the real main on a simulated network and clock.
+import random
 import tasks
 import server/scenarios { checkpoint, send_sigterm, wait, write_bytes }
 import ./client {
-  empty_road, exchange, gist, line_for, limit, line_map, loop_map, pin, plans, receive, restore,
-  send, short_map, solve, stop, with_max_trip,
+  decoded, two_person_grid, empty_road, exchange, gist, line_for, limit, line_map, loop_map, pin,
+  plans, receive, restore, send, short_map, solve, stop, with_max_trip,
 }
+import ./manager { Manager }
 import ./scenario { Id }
 
 fn with_server(scene: fn()) {
@@ -86,6 +88,40 @@ test "a pin that can't be honored is refused, and leaves the proposal standing" 
     _ = send("a", solve("r") + "\n" + pin("r", "c"))
     expect gist(send("a", pin("r", "b", "bo"))) == ["r no_plan"]
     expect gist(send("a", pin("r", "b"))) == ["r pinned b ann #3"]
+  })
+}
+
+// Ann has 3 columns today, and the search gives her 8. The pins give her from 1 to 15.
+test "pins sent at once, in any order, need only a few proposals if one plan keeps them all" (
+  seed: u16,
+) with scenarios {
+  var rng = random.new(seed)
+  columns = if rng.chance(0.3) { 3 } else { 1 + rng.below(15) }
+  var pins =
+    List<(Id, Id)>.filled_by(64, at => ("d{at}", if at % 16 < columns { "ann" } else { "bo" }))
+  rng.shuffle(edit pins)
+  var requests = pins.map(((district, person)) => pin("q", district, person))
+  strays = ["", pin("q", "nowhere"), pin("other", "d1"), pin("q", "d32", "bo")]
+  for stray in strays { requests.insert(rng.below(requests.size), stray) }
+
+  with_server(() => {
+    request = two_person_grid(16, 4, x => (10, 1, if x < 3 { "ann" } else { "bo" }))
+    var manager = Manager(request)
+    manager.read(send("a", line_for(request)).map(line => decoded(line)))
+    replies = send("a", requests.join("\n")).map(line => decoded(line))
+    manager.read(replies.filter(reply => reply is not :error(_)))
+
+    answers = replies.filter(reply => reply is :pinned(_) | :error(_))
+    expect answers.size == requests.size
+    for at, answer in answers {
+      if answer is :pinned(ack) {
+        expect requests[at] == pin("q", ack.district, ack.representative)
+      } else {
+        expect strays.has(requests[at])
+      }
+    }
+
+    expect replies.count(reply => reply is :proposal(_)) <= 3
   })
 }
 
