@@ -17,6 +17,7 @@ None.
 11. After a restore, nothing else is proposed for that call until I send it another request.
 12. A refused restore changes nothing, and no restore lifts a pin or a limit.
 13. A line that's refused as `bad_request` costs me no open call, pin, limit or remembered proposal.
+14. However many pins I send at once, each gets one reply, in order, and every proposal after a `pinned` honors that pin.
 
 ## Other rules that a user would notice
 - A pin is to today's owner, unless it names someone else.
@@ -33,7 +34,7 @@ None.
 - If today's territories obey the rules and keep the limits that would then hold, and every pin is to today's owner, no pin or limit is refused. That's so even if they broke an earlier limit.
 - A remembered proposal can be restored if it keeps the pins and limits that hold now, even if it broke a limit in between. Otherwise the refusal names the first listed district whose pin it breaks, or else the first listed representative whose limit it does.
 - Any accepted limit wakes a settled search, and so does a pin that forces a new proposal. Nothing else does, even after a restore. No pin, limit or restore extends the call's time.
-- A restored plan gets no preference later. A pin or a limit that forces a new proposal takes the best plan to be had, which may be the one that the manager went back from, and a woken search may find that one again.
+- A restored plan gets no preference later. A lone pin or a limit that forces a new proposal takes the best plan to be had, which may be the one that the manager went back from, and a woken search may find that one again.
 - With no pins and an allowance that covers every account, limits are refused only if no plan keeps them.
 - With no limit, `travel` changes the trips that are shown, and not the plans.
 - If the server hits a bug in one call, that call ends as `failed`, or that request is refused, and the connection's other calls carry on.
@@ -41,7 +42,7 @@ None.
 - Parsing a request, starting a call, a pin, a limit, a restore and a round of a search may each use 20 seconds of processor time. Past that, the request is refused or the call ends, as `failed`.
 - If accepted calls outgrow memory, one that's searching ends as `failed` once there's less than 1 KB to spare for each of its districts. So large calls end first, whoever's they are.
 - While a call is open, a line of over 1 MiB that there's no memory to receive is skipped, and refused as `busy` when it ends.
-- A call's time runs from when it's accepted, and the calls on a connection take turns to search.
+- A call's time runs from when it's accepted, and the calls on a connection take turns to search. While requests are waiting behind a pin, they search for only one round a second.
 - Among plans that are equally even and move as many accounts, the one that moves fewer districts wins.
 - With no pins, restores or changes of limit, the same scenario and seed give the same proposals, as far as the time allows.
 - A connection with no open call is closed after 60 seconds of silence. So is any that stalls for that long in the middle of a line, or that blocks the server's replies for that long.

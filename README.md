@@ -23,7 +23,7 @@ Each message is a JSON object on one line. Its `type` says what it is, and its `
 | | `representatives`: each has an `id`, a `home` district and optionally their own `max_trip`. |
 | | `max_accounts_moved`: the allowance, counted from today's owners. |
 | | Optionally a `max_trip` for those without their own (no limit), `seconds` for the call to stay open (30), `tolerance_percent` (1) and a `seed` for the search (0). |
-| `pin` | `district`, and optionally `representative` (today's owner). A pin lasts for the rest of the call. |
+| `pin` | `district`, and optionally `representative` (today's owner). A pin lasts for the rest of the call. To hold whole territories still, send their pins all at once. |
 | `limit` | `representative` and `max_trip`. It replaces that person's limit, higher or lower, and wakes a settled search. |
 | `restore` | The number of a `proposal` to go back to: the call's first, its latest, or one of the 31 before that. The search then rests until a limit, or a pin that forces a new proposal, wakes it. |
 | `stop` | None. It ends the call early. |
@@ -47,6 +47,8 @@ A proposal looks like this, on one line:
                     {"representative":"bo","hours":19.50,"longest_trip":1,"farthest":"c","districts":["c","d"]}]}
 
 `imbalance_hours` is the standard deviation of the territories' hours. The search lowers it until it's within `tolerance_percent` of the mean workload, and from there looks for plans that move fewer accounts. Ties go to the plan that moves fewer districts, and then to the lower imbalance. Each proposal is better than the last in that sense, unless a pin, a limit or a restore forced it.
+
+Pins that are sent together each get their own reply, in order. If one forces a proposal, the server looks at those that are waiting behind it, and tries for a plan that suits them too. That needn't be the best to be had, and the search then goes on from it.
 
 A district's trip is the least total travel from its representative's home, staying inside that territory. `longest_trip` is a territory's longest, and `farthest` is that trip's district, or the first listed in a tie. A trip may equal its limit. A border takes the same time both ways, which is the least given for it. If no border has a time, each counts as 1. If any has, each needs one from at least one side.
 

@@ -44,6 +44,9 @@ pub type Call {
     (@replaced.first() else @latest).value.is_todays(@scenario.value)
   }
 
+// Who each district is about to be pinned to, unless that's refused.
+pub type WaitingPins = Map<Size, Size>
+
 pub type PinError = pinned_to_another | home_of_another | no_plan
 pub data NoPlan {}
 
@@ -89,7 +92,13 @@ pub fn Call.advance(edit self) {
 
 // Pins a district for the rest of the call. If the latest proposal gives it to someone else, this
 // makes a new one, so a pin is only accepted with a plan in hand that honors it.
-pub fn Call.pin(edit self, district: Size, person: Size) {
+// Only then does it ask for the pins that are `waiting`, so that one proposal can serve them all.
+pub fn Call.pin(
+  edit self,
+  district: Size,
+  person: Size,
+  waiting: fn() -> WaitingPins = none_waiting,
+) {
   require district < @pins.size
   claim if succeeds { @pins == (old @pins).with_item_at(district, person) }
   claim @limits == old @limits
@@ -132,11 +141,13 @@ pub fn Call.pin(edit self, district: Size, person: Size) {
 
   var pins = @pins
   pins[district] = person
-  replacement = @plan_for(pins, @limits) else fail PinError.no_plan
-  @propose(replacement)
+  best = @plan_for(pins, @limits) else fail PinError.no_plan
+  @propose(@plan_ahead(pins, waiting(), best))
   @pins = pins
   @search.start_over()
 }
+
+pub fn none_waiting() -> WaitingPins { Map() }
 
 // Replaces a person's limit. If the latest proposal breaks the new one, this makes another, so a
 // limit is only accepted with a plan in hand that keeps it.
@@ -282,6 +293,42 @@ fn Call.plan_for(self, pins: [Size?], limits: [TripLimit?]) -> Frozen<Plan>? {
     result is not none or not honors(pins, @scenario.value.todays_owners())
   }
 
+  starts: List<List<Size>> = [@latest.owners, @scenario.value.todays_owners()]
+  @candidates(pins, limits, starts).min_by(candidate => candidate.value.score(@scenario.value))
+}
+
+// Returns a plan that keeps these pins and the limits, as `best` does, and breaks the fewest
+// waiting pins. Those are only a hint, which mending may undo, since some may yet be refused.
+fn Call.plan_ahead(
+  self,
+  pins: [Size?],
+  waiting: WaitingPins,
+  take best: Frozen<Plan>,
+) -> Frozen<Plan> {
+  if waiting.all((district, person) => best.owners[district] == person) { return best }
+
+  var starts: List<List<Size>> = [best.owners, @scenario.value.todays_owners()]
+  for edit owners in starts {
+    for district, person in waiting { owners[district] = person }
+  }
+
+  var candidates = @candidates(pins, @limits, starts)
+  candidates.push(best)
+  chosen = candidates.min_by(candidate => {
+    broken = waiting.count((district, person) => candidate.owners[district] != person)
+    (broken, candidate.value.score(@scenario.value))
+  })
+
+  chosen else panic("`best` is a candidate")
+}
+
+// The remembered plans that keep these pins and limits, and each of `starts` that can be mended to.
+fn Call.candidates(
+  self,
+  pins: [Size?],
+  limits: [TripLimit?],
+  starts: [List<Size>],
+) -> List<Frozen<Plan>> {
   prove every past in @earlier {
     keeps_limits(@scenario.value, limits, past.owners) == trips.are_allowed(limits, past.farthest)
   } by {
@@ -290,13 +337,13 @@ fn Call.plan_for(self, pins: [Size?], limits: [TripLimit?]) -> Frozen<Plan>? {
 
   var candidates =
     @earlier.filter(past => plan.keeps_pins(pins, past.owners) and past.value.is_within(limits))
-  for owners in [copy @latest.owners, @scenario.value.todays_owners()] {
+  for owners in starts {
     if mended_plan(@scenario.value, pins, limits, owners) is some(mended) {
       candidates.push(Frozen.of(mended))
     }
   }
 
-  candidates.min_by(candidate => candidate.value.score(@scenario.value))
+  candidates
 }
 
 // Owners that need no mending come back as they are.

@@ -7,11 +7,17 @@ import server/listener
 pub const max_line_size = 16 << 20
 const max_unfinished_size = max_line_size + "\r".size
 const short_line_size = 1 << 20  // past which a line is given room to be the longest
+const max_read_ahead_size = 2 << 20
+const max_waiting_lines = 50_000
 const never_woken = tasks.Notify.new()
 
 pub type Line = whole(List<u8>) | dropped  // for lack of memory
 
-pub type LineReader { unfinished: Unfinished? = none }
+pub type LineReader {
+  pub readonly waiting: Deque<Line> = Deque(),  // those that have been read ahead
+  ending: listener.EndReason? = none,           // what came after them, if not more lines
+  unfinished: Unfinished? = none,
+}
 
 pub fn LineReader.new() -> LineReader { LineReader {} }
 
@@ -25,6 +31,33 @@ type Unfinished {
 // Returns none if no whole line has arrived by the deadline. There's one just while a call is open,
 // and without it the listener's idle timeout applies.
 pub fn LineReader.read(
+  edit self,
+  edit connection: listener.Connection,
+  deadline: MonotonicTime?,
+) -> Line? {
+  if @waiting.pop_front() is some(line) { return line }
+  if @ending.take() is some(reason) { fail reason }
+  @receive(edit connection, deadline)
+}
+
+// If no line is waiting, takes in those that have arrived.
+pub fn LineReader.read_ahead(edit self, edit connection: listener.Connection) {
+  if not @waiting.is_empty() or @ending is not none { return }
+
+  var size = 0
+  while size < max_read_ahead_size and @waiting.size < max_waiting_lines {
+    received = @receive(edit connection, Clock.monotonic()) catch reason {
+      @ending = reason
+      return
+    }
+
+    line = received else return
+    if line is :whole(bytes) { size += bytes.size }
+    @waiting.push_back(line)
+  }
+}
+
+fn LineReader.receive(
   edit self,
   edit connection: listener.Connection,
   deadline: MonotonicTime?,
@@ -85,12 +118,8 @@ fn LineReader.wait_for_input(
   deadline: MonotonicTime,
 ) -> Bool {
   stalls_at = @unfinished.map(line => line.grew_at + connection.idle_timeout)
-  time_left = min(deadline, stalls_at else deadline) - Clock.monotonic()
-  if time_left > 0s
-      and connection.wait_for_input_or(never_woken, time_left, () => false) is :input {
-    return true
-  }
-
+  time_left = max(min(deadline, stalls_at else deadline) - Clock.monotonic(), 0s)
+  if connection.wait_for_input_or(never_woken, time_left, () => false) is :input { return true }
   if stalls_at is some(time) and time <= Clock.monotonic() { fail listener.EndReason.idle }
   false
 }

@@ -8,7 +8,7 @@ import ./trips { TripLimit }
 pub type Request = solve(Solve) | pin(Pin) | limit(Limit) | restore(Restore) | stop(CallName)
 pub Request is Json { tag = :member("type") }
 
-pub spec fn Request.call_name(self) -> Id {
+pub fn Request.call_name(self) -> Id {
   match self {
     :solve(request) => request.call
     :pin(request) => request.call

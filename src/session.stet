@@ -6,7 +6,8 @@ import cores
 import tasks
 import server/config
 import server/listener
-import ./call { Call, PinError, RestoreError }
+import ./call { Call, PinError, RestoreError, WaitingPins }
+import ./lines { Line }
 import ./plan { obeys_rules_today }
 import ./proposal { Proposal, gives_each_district_to_its_owner }
 import ./protocol {
@@ -28,6 +29,9 @@ const sending_room_per_district = 1_000
 // comes to remember, and for parsing the largest request so that it can be refused.
 const room_kept_from_newcomers = 150_000_000
 
+// Reading this many bytes of waiting pins takes about as long as mending a plan for them.
+const read_ahead_per_district = 100
+
 data OpenCall { call: Call, deadline: MonotonicTime }
 
 pub type Session { calls: List<OpenCall> = [] }  // in the order of their turns to search
@@ -37,7 +41,8 @@ pub type Session { calls: List<OpenCall> = [] }  // in the order of their turns 
 
 pub fn Session.new() -> Session { Session {} }
 
-pub fn Session.answer(edit self, line: [u8]) -> List<Reply> {
+// `waiting` is what has arrived after the line.
+pub fn Session.answer(edit self, line: [u8], waiting: Deque<Line> = Deque()) -> List<Reply> {
   claim if succeeds {
     @stands_behind(result) and @keeps_pins(old self, result) and @keeps_limits(old self, result)
   }
@@ -102,7 +107,7 @@ pub fn Session.answer(edit self, line: [u8]) -> List<Reply> {
     }
   }
 
-  @carry_out(read_request(line)) catch Refusal(refusal) { [:error(refusal)] }
+  @carry_out(read_request(line), waiting) catch Refusal(refusal) { [:error(refusal)] }
 }
 
 // Parsing takes several times a line's size in memory, and finding just its call takes far less.
@@ -111,10 +116,10 @@ fn read_request(line: [u8]) -> Request {
     else fail fault(contain(() => protocol.named_call(line)) else none)
 }
 
-fn Session.carry_out(edit self, request: Request) -> List<Reply> {
+fn Session.carry_out(edit self, request: Request, waiting: Deque<Line>) -> List<Reply> {
   match request {
     :solve(solve) => @solve(solve)
-    :pin(pin) => @pin(pin)
+    :pin(pin) => @pin(pin, waiting)
     :limit(limit) => @limit(limit)
     :restore(restore) => @restore(restore)
     :stop(stop) => [@end(@position(stop.call), :stopped)]
@@ -209,7 +214,7 @@ fn explain_no_start(scenario: Scenario) -> Text {
     + "and no way was found to mend today's territories within the allowance"
 }
 
-fn Session.pin(edit self, request: Pin) -> List<Reply> {
+fn Session.pin(edit self, request: Pin, waiting: Deque<Line>) -> List<Reply> {
   claim if fails { identical(self, old self) }
   claim if succeeds {
     @keeps_others(old self, request.call) and @keeps_terms(old self) and @stands_behind(result)
@@ -230,7 +235,7 @@ fn Session.pin(edit self, request: Pin) -> List<Reply> {
   (district, person) = look_up(before.scenario.value, request)
   call = contain(() => {
     var after = before
-    after.pin(district, person) catch e {
+    after.pin(district, person, () => waiting_pins(before, waiting)) catch e {
       (code, message) = explain(e)
       fail Refusal { call: request.call, code, message: "can't pin {request.district}: {message}" }
     }
@@ -259,6 +264,24 @@ fn look_up(scenario: Scenario, pin: Pin) -> (Size, Size) {
   person = scenario.representative_positions.get(id)
     else fail Refusal { call: pin.call, code: :bad_pin, message: "unknown representative {id}" }
   (district, person)
+}
+
+// Reads ahead to the call's next request that isn't a pin.
+fn waiting_pins(call: Call, waiting: Deque<Line>) -> WaitingPins {
+  scenario = call.scenario.value
+  var pins = WaitingPins(), bytes_left = read_ahead_per_district * scenario.districts.size
+  for each in waiting {
+    :whole(line) = each else continue
+    bytes_left -= line.size + "\n".size
+    if bytes_left < 0 { break }
+    request = protocol.parse(line) catch _ { continue }
+    if request.call_name() != call.id { continue }
+    :pin(pin) = request else break
+    (district, person) = look_up(scenario, pin) catch _ { continue }
+    if not pins.has(district) { pins[district] = person }
+  }
+
+  pins
 }
 
 table explain(error: PinError) -> (Code, Str) {

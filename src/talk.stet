@@ -12,6 +12,9 @@ import ./writer { Writer, keeps_promises, turn_keeps_promises }
 
 const pause_between_rounds = 5ms  // in which requests are answered
 
+// A round moves districts that are about to be pinned, which another proposal then has to undo.
+const pause_while_pins_wait = 1s
+
 pub const options: listener.Options = listener.Options {
   shutdown_timeout: 4s,
   files_per_connection: 0,
@@ -38,21 +41,24 @@ fn converse(edit connection: listener.Connection, edit session: Session) {
     every id: Id { not session.has(id) }
   }
 
-  var writer = Writer.new(), reader = LineReader.new(), next_round_at = Clock.monotonic()
+  var writer = Writer.new()
+  var reader = LineReader.new()
+  var round_ended_at = Clock.monotonic() - pause_between_rounds
   loop {
     invariant keeps_promises(session, writer.sent)
 
-    if session.is_searching() and Clock.monotonic() >= next_round_at {
+    if session.is_searching() and Clock.monotonic() >= round_ended_at + pause(reader) {
       spec before_round = session
       found = session.search()
 
       // Each turn's replies may be sent, because they're true of the session as that turn left it.
       proof turn_keeps_promises(writer.sent, before_round, session, found)
       writer.send(edit connection, found)
-      next_round_at = Clock.monotonic() + pause_between_rounds
+      round_ended_at = Clock.monotonic()
     }
 
     connection.mark_idle()
+    next_round_at = round_ended_at + pause(reader)
     deadline = if session.is_searching() { next_round_at } else { session.next_deadline() }
     received = reader.read(edit connection, deadline)
     spec before_expiry = session
@@ -64,7 +70,7 @@ fn converse(edit connection: listener.Connection, edit session: Session) {
     if received is some(line) {
       spec before_request = session
       replies: List<Reply> = match line {
-        :whole(bytes) => session.answer(bytes)
+        :whole(bytes) => session.answer(bytes, reader.waiting)
         :dropped => [:error(Refusal { code: :busy, message: "the server is short of memory" })]
       }
 
@@ -72,11 +78,18 @@ fn converse(edit connection: listener.Connection, edit session: Session) {
       proof turn_keeps_promises(writer.sent, before_request, session, replies)
       writer.send(edit connection, replies)
 
+      // Pins often come by the thousand.
+      if replies is [:pinned(_), ..] { reader.read_ahead(edit connection) }
+
       // A client whose line names no call may be speaking some other protocol.
       names_no_call = replies is [:error(refusal)] and refusal.call is none
       if names_no_call and not session.has_open_call() { return }
     }
   }
+}
+
+fn pause(reader: LineReader) -> Duration {
+  if reader.waiting.is_empty() { pause_between_rounds } else { pause_while_pins_wait }
 }
 
 pub fn send_goodbye(socket: net.Conn, reason: listener.EndReason) {

@@ -1,5 +1,7 @@
 #!/usr/bin/env -S python3 -B
 """Sends the built server pins by the thousand."""
+import json
+import socket
 import time
 from concurrent.futures import ThreadPoolExecutor
 
@@ -36,6 +38,26 @@ def test_holding_half_the_map_still_during_the_search():
     call = Call(make_blocks(250, 200, 10_000), seconds=30)
     call.read_until("proposal")
     hold_half_still(call)
+
+
+def test_pins_are_all_answered_before_the_connection_ends():
+    call = Call(make_blocks(50, 40, 400))
+    call.socket.sendall(b"".join(encode("pin", "q", district=name) for name in call.districts))
+    call.socket.shutdown(socket.SHUT_WR)
+    for name in call.districts:
+        assert call.read_until("pinned")["district"] == name
+
+
+def test_a_stream_of_pins_leaves_other_calls_their_turns():
+    call = Call(make_blocks(250, 200, 0))
+    call.restore(call.first)
+    pin = encode("pin", "q", district="d0")
+    other = encode("solve", "other", **make_blocks(50, 40, 400))
+    with ThreadPoolExecutor(1) as pool:
+        pool.submit(call.socket.sendall, pin + other + pin * 200_000 + encode("stop", "other"))
+        while (reply := json.loads(call.lines.readline()))["type"] != "done":
+            pass
+    assert reply["proposals"] > 1
 
 
 if __name__ == "__main__":
