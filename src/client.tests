@@ -92,6 +92,14 @@ pub fn empty_road() -> Solve {
   )
 }
 
+// Ann has 300 hours and Bo has 700, and the border runs through the land between their towns.
+pub fn two_towns(accounts_between: Accounts) -> Solve {
+  two_person_grid(30, 10, x => {
+    owner: Id = if x < 13 { "ann" } else { "bo" }
+    if 3 <= x < 23 { (0, accounts_between, owner) } else { (10, 1, owner) }
+  })
+}
+
 pub fn line_for(request: Solve) -> Text { json.encode(Request.solve(request)) }
 
 pub fn pin(call: Id, district: Id, representative: Id? = none) -> Text {

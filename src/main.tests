@@ -72,6 +72,15 @@ test "a pin can give a district to someone who was never offered it" with scenar
   })
 }
 
+test "a pin on an empty road takes back the work that crossed it" with scenarios {
+  with_server(() => {
+    expect plans(send("a", line_for(empty_road()))).last()?.ends_with("at 0.00") == true
+    lines = send("a", pin("q", "d4", "bo"))
+    expect gist(lines)[0].starts_with("q pinned d4 bo") and gist(lines).last() == "q settled"
+    expect lines[lines.size - 2].contains(`"imbalance_hours":10.00,"accounts_moved":0,"moves":[],`)
+  })
+}
+
 test "a pin that can't be honored is refused, and leaves the proposal standing" with scenarios {
   with_server(() => {
     _ = send("a", solve("q"))

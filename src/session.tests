@@ -179,6 +179,39 @@ fn replies_to(request: Solve) -> List<Reply> {
   replies
 }
 
+fn last_proposal(request: Solve) -> Proposal {
+  :proposal(last) = replies_to(request).reversed()[1] else panic("a proposal comes before settled")
+  last
+}
+
+test "work moves between towns, across the land with no visits that lies between them" {
+  set_time_limit(120s)
+  seed = each(0..10)
+  (accounts_between, allowance, moved) = each((0, 1_000, 20), (0, 20, 20), (1, 1_000, 30))
+  towns = client.two_towns(accounts_between)
+  last = last_proposal(Solve { ..towns, max_accounts_moved: allowance, seed })
+  expect last.imbalance_hours == 0 and last.accounts_moved == moved
+}
+
+fn empty_road_with(terms: (Size, trips.TripLimit?)) -> Solve {
+  (allowance, anns_limit) = terms
+  var request = Solve { ..client.empty_road(), max_accounts_moved: allowance, seed: each(0..10) }
+  request.representatives[0].max_trip = anns_limit
+  request
+}
+
+test "work moves along an empty road if the allowance and the limit just permit it" {
+  last = last_proposal(empty_road_with(each((1_000, none), (9, none), (1_000, 9))))
+  expect last.imbalance_hours == 0
+  expect last.moves.map(move => "{move.district} {move.to}")
+    == List.filled_by(9, at => "d{at + 1} ann")
+}
+
+test "nothing moves along an empty road if the allowance or the limit falls short" {
+  last = last_proposal(empty_road_with(each((8, none), (1_000, 8))))
+  expect last.number == 1 and last.imbalance_hours == 10
+}
+
 test "the seed decides which proposals are made" {
   requests = List.filled_by(40, seed => random_request("q", seed))
   expect requests.all(request => replies_to(request) == replies_to(request))
