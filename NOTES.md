@@ -18,6 +18,7 @@ None.
 12. A refused restore changes nothing, and no restore lifts a pin or a limit.
 13. A line that's refused as `bad_request` costs me no open call, pin, limit or remembered proposal.
 14. However many pins I send at once, each gets one reply, in order, and every proposal after a `pinned` honors that pin.
+15. Crossing empty land never breaks a territory apart, or breaks a pin, a limit or the allowance.
 
 ## Other rules that a user would notice
 - A pin is to today's owner, unless it names someone else.
@@ -25,6 +26,7 @@ None.
 - "Even" means the standard deviation of the territories' hours. There's no cap on one person's hours.
 - Balance comes first until it's within 1% of the mean workload, which a scenario may change, and then fewer moves do. Trips play no part in how plans rank.
 - Trip limits are the only rule about compactness, so borders can be ragged.
+- To reach work beyond districts with no hours, a territory takes a way through them, whoever's they are. It may be one district wide, and its districts and accounts count as moved.
 - A border takes the least travel that's given for it, both ways. If no border has a time, each counts as 1, and if any has, each needs one. An empty `travel` is the wrong length unless `neighbors` is empty too.
 - A representative's own `max_trip` replaces the scenario's, and a `limit` replaces either, higher or lower. A limit can't be removed during a call, but no trip can reach 1,000,000,000.
 - If today's territories break a rule or a limit, the server mends them, and counts those moves against the allowance. It gives districts that are cut off or too far to others, or if that moves too many accounts, joins them to home by a corridor. If it finds no way to, it refuses the scenario.

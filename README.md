@@ -103,10 +103,10 @@ What the search finds is also checked to be better than the latest proposal, and
 - That every reply is sent, and in order, along with `stop`, setting deadlines and waking for them, the other time limits, the calls' turns, which pins wake a settled search, and the wording of errors.
 - That a panic or a limit ends only its own call or request. The tests plant a panic in a search and one in a pin, since no request is known to cause one, and run the built server short of memory. Receiving a line and writing a reply aren't contained, so running out of memory there still ends the connection.
 - That a bad scenario is refused, mending today's territories, and finding a plan for any other pin or limit.
-- How good the plans are. The search matches an exhaustive one on 500 small maps, with and without limits, and evens out 3,000 districts without going past today's longest trip. It needn't find the best plan in general, and `settled` doesn't mean that no better one exists.
+- How good the plans are. The search matches an exhaustive one on 500 small maps, with and without limits, and evens out 3,000 districts without going past today's longest trip. It moves work across districts with no hours, though it can miss the way if pins, limits and the allowance leave very few. It needn't find the best plan in general, and `settled` doesn't mean that no better one exists.
 
 src/manager.tests rechecks the rules and the order of proposals from the request's ids, with code of its own, on generated maps, pins, limits and restores. test/largest.py rechecks the rules on what the built server sends, at the largest sizes.
 
 ## Code
 
-A request goes from src/lines.stet (receiving) and talk.stet (the connection) through session.stet (its calls) to call.stet (one scenario, with its pins and limits), and replies leave through writer.stet. plan.stet has the rules and the check, travel.stet reads the borders' times, and trips.stet defines and measures trips. search.stet and repair.stet suggest plans, by making the trades in board.stet. Under a limit, reach.stet keeps each trade within it, and handover.stet mends what's too far. valid_input.stet and session_terms.stet are only for proofs.
+A request goes from src/lines.stet (receiving) and talk.stet (the connection) through session.stet (its calls) to call.stet (one scenario, with its pins and limits), and replies leave through writer.stet. plan.stet has the rules and the check, travel.stet reads the borders' times, and trips.stet defines and measures trips. search.stet and repair.stet suggest plans, by making the trades in board.stet, and crossing.stet strings trades together to get across districts with no hours. Under a limit, reach.stet keeps each trade within it, and handover.stet mends what's too far. valid_input.stet and session_terms.stet are only for proofs.

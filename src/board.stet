@@ -8,9 +8,13 @@ import ./reach
 import ./scenario { Scenario }
 import ./trips { TripLimit }
 
+// Moving a district costs this fraction of an account, so that empty ones don't wander.
+pub const district_charge = 0.1
+
 pub type Board {
-  scenario: read Scenario,
-  pins: [Size?],
+  pub readonly scenario: read Scenario,
+  pub readonly pins: [Size?],
+  pub readonly limits: [TripLimit?],
   pub readonly owners: List<Size>,
   pub readonly accounts_moved: Int,
   districts_moved: Int,
@@ -42,6 +46,7 @@ pub fn Board.new(
   var board = Board {
     scenario,
     pins,
+    limits,
     accounts_moved: plan.count_accounts_moved(scenario, owners),
     districts_moved: plan.count_districts_moved(scenario, owners),
     total_hours: workloads.sum(),
@@ -65,12 +70,42 @@ pub fn Board.score(self) -> Score {
   Score(@scenario, imbalance, @accounts_moved, @districts_moved)
 }
 
+pub fn Board.is_even(self) -> Bool { @score().excess_imbalance == 0 }
+
 // A measure of the work done so far, which is the same on every machine.
 pub fn Board.effort(self) -> Int {
   @neighbors_read + (@tracker?.borders_crossed else @finder.borders_crossed)
 }
 
+pub fn Board.count_effort(edit self, neighbors_read: Int) { @neighbors_read += neighbors_read }
+
 pub fn Board.border_size(self) -> Size { @border.size }
+
+pub fn Board.accounts_to_spare(self) -> Int { @scenario.max_accounts_moved - @accounts_moved }
+
+// In hundredths of an hour.
+pub fn Board.gap_to_busiest(self, person: Size) -> Int {
+  (@workloads.max() else panic("this person has a workload")) - @workloads[person]
+}
+
+// Whether it's a home or has a pin.
+pub fn Board.is_fixed(self, district: Size) -> Bool {
+  @pins[district] is not none or @scenario.representatives[@owners[district]].home == district
+}
+
+// Those whose territory borders a district of someone else's that has no hours.
+pub fn Board.people_beside_empty_land(self) -> List<Size> {
+  var people = Set<Size>()
+  for at in @border {
+    district = @scenario.districts[at]
+    if district.hours > 0 { continue }
+    for next in district.neighbors {
+      if @owners[next] != @owners[at] { people.add(@owners[next]) }
+    }
+  }
+
+  people.keys()
+}
 
 // Picks a border district, and a representative next to it. It's none if the pick was a dud.
 pub fn Board.pick(edit self, edit rng: Rng) -> (Size, Size)? {
@@ -95,8 +130,7 @@ pub fn Board.pick(edit self, edit rng: Rng) -> (Size, Size)? {
 // move, or if the new owner's limit would be broken.
 pub fn Board.offer(edit self, district: Size, to: Size) -> Trade? {
   from = @owners[district]
-  if from == to or @pins[district] is not none { return none }
-  if @scenario.representatives[from].home == district { return none }
+  if from == to or @is_fixed(district) { return none }
   neighbors = @scenario.districts[district].neighbors
   @neighbors_read += neighbors.size
   if not neighbors.any(next => @owners[next] == to) { return none }
@@ -127,6 +161,12 @@ pub fn Board.effect_of(self, districts: [Size], to: Size) -> Effect {
 // How much the sum of the squared workloads grows if these hours change hands.
 pub fn Board.change_in_squares(self, from: Size, to: Size, hours: Int) -> i128 {
   i128(2 * hours) * (hours + @workloads[to] - @workloads[from])
+}
+
+// What a trade adds to the squared workloads, plus a price for each account that it moves.
+pub fn Board.cost(self, from: Size, to: Size, effect: Effect, price: F64) -> F64 {
+  charge = F64(effect.accounts_moved) + district_charge * F64(effect.districts_moved)
+  F64(@change_in_squares(from, to, effect.hours)) + price * charge
 }
 
 // Makes the trade that `offer` has just returned.

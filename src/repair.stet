@@ -85,7 +85,7 @@ fn undo_excess_moves(
   board.owners
 }
 
-fn find_lifelines(
+pub fn find_lifelines(
   scenario: Scenario,
   pins: [Size?],
   limits: [TripLimit?],

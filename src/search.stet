@@ -3,9 +3,12 @@
 // A trade's cost is what it adds to the squared workloads, plus a price for each account that it
 // moves. A pass begins with a high price, so the moves that do the most good are made first. Each
 // stage then lowers the price, or raises it if the allowance is spent or the workloads are even.
+// Every few stages, it also looks for work that lies beyond districts with no hours.
 import random { Rng }
-import ./board { Board, Effect, Trade }
+import ./board { Board, Trade, district_charge }
+import ./crossing
 import ./plan { Plan, Score }
+import ./repair
 import ./scenario { Scenario }
 import ./trips { TripLimit }
 
@@ -13,8 +16,9 @@ const stages_per_pass = 100
 const fruitless_passes_to_settle = 8
 const effort_per_round = 2_000_000  // some tens of milliseconds
 
-// Moving a district costs this fraction of an account, so that empty ones don't wander.
-const district_charge = 0.1
+const long_tail = 8  // districts that go along with one that's traded
+const stages_between_crossings = 10
+const effort_on_crossings = 500_000
 
 pub type Search { rng: Rng, pass: Pass? = none, passes: Size = 0, fruitless_passes: Size = 0 }
 
@@ -24,7 +28,8 @@ type Pass {
   heat: F64,     // how many accounts' worth of cost a trade typically gets away with, at first
   sweeps: Size,  // how often a stage tries each border district
   stage: Size = 0,
-  tries: Size = 0,  // in this stage
+  tries: Size = 0,                 // in this stage
+  tails: Map<Size, Size> = Map(),  // the long ones that districts with no hours last had
 }
 
 pub fn Search.new(seed: Int) -> Search { Search { rng: random.new(seed) } }
@@ -63,6 +68,9 @@ pub fn Search.advance(
     }
 
     pass.count_try(board, scenario.max_accounts_moved)
+    if pass.tries == 0 and pass.stage % stages_between_crossings == 0 {
+      pass.cross_empty_land(edit board, edit record, edit @rng)
+    }
   }
 
   if pass.stage < stages_per_pass {
@@ -94,7 +102,7 @@ fn Search.begin_pass(edit self, scenario: Scenario, best: Plan) -> Pass {
 }
 
 // Picks a trade at random, and returns it if it's cheap enough and fits the allowance.
-fn Pass.choose_trade(self, edit board: Board, edit rng: Rng, allowance: Size) -> Trade? {
+fn Pass.choose_trade(edit self, edit board: Board, edit rng: Rng, allowance: Size) -> Trade? {
   (district, to) = try board.pick(edit rng)
   from = board.owners[district]
   temperature = @price * @heat * F64(stages_per_pass - @stage) / F64(stages_per_pass)
@@ -102,18 +110,51 @@ fn Pass.choose_trade(self, edit board: Board, edit rng: Rng, allowance: Size) ->
 
   // Finding what would be cut off is the slow part, so usually skip it if the district alone costs
   // too much.
-  looks_costly = @cost(board, from, to, board.effect_of([district], to)) > tolerance
+  looks_costly = board.cost(from, to, board.effect_of([district], to), @price) > tolerance
   if looks_costly and rng.below(32) > 0 { return none }
 
+  // Alone, each district of a way across empty land looks cheap to give back, but the rest of the
+  // way goes with it. So the longer that is, the less often it's tried.
+  if @tails.get(district) is some(size) and rng.below(size) >= long_tail { return none }
   trade = try board.offer(district, to)
+  if board.scenario.districts[district].hours == 0 {
+    if trade.districts.size > long_tail {
+      @tails[district] = trade.districts.size
+    } else {
+      @tails.swap_remove(district)
+    }
+  }
+
   if board.accounts_moved + trade.effect.accounts_moved > allowance { return none }
-  if @cost(board, from, to, trade.effect) > tolerance { return none }
+  if board.cost(from, to, trade.effect, @price) > tolerance { return none }
   trade
 }
 
-fn Pass.cost(self, board: Board, from: Size, to: Size, effect: Effect) -> F64 {
-  charge = F64(effect.accounts_moved) + district_charge * F64(effect.districts_moved)
-  F64(board.change_in_squares(from, to, effect.hours)) + @price * charge
+// Offers a crossing to each person who might use one, for as long as the effort lasts. Its price
+// falls to nothing by the end of the pass, so that no way is too long for the allowance to buy.
+fn Pass.cross_empty_land(self, edit board: Board, edit record: Record, edit rng: Rng) {
+  var people = board.people_beside_empty_land()
+  if people.is_empty() or board.is_even() { return }
+  rng.shuffle(edit people)
+  price = @price * F64(stages_per_pass - @stage) / F64(stages_per_pass)
+
+  // Taking a pin's way home usually fails, but not if it has another.
+  avoided = if rng.chance(0.5) {
+    repair.find_lifelines(board.scenario, board.pins, board.limits, board.owners)
+  } else {
+    List.filled(board.owners.size, false)
+  }
+
+  stop_at = board.effort() + effort_on_crossings
+  for person in people {
+    if board.gap_to_busiest(person) == 0 { continue }
+    if crossing.find(edit board, person, price, avoided, edit rng) is some(found) {
+      board = found.board
+      record.update(board, found.traded)
+    }
+
+    if board.effort() > stop_at or board.is_even() { break }
+  }
 }
 
 fn Pass.count_try(edit self, board: Board, allowance: Size) {
@@ -123,8 +164,7 @@ fn Pass.count_try(edit self, board: Board, allowance: Size) {
   @stage += 1
   @tries = 0
   is_nearly_spent = F64(board.accounts_moved) >= 0.98 * F64(allowance)
-  is_even = board.score().excess_imbalance == 0
-  @price *= if is_nearly_spent or is_even { 1.1 } else { 0.85 }
+  @price *= if is_nearly_spent or board.is_even() { 1.1 } else { 0.85 }
 }
 
 // The best owners that a round has seen. Listing what has changed since saves copying them all at

@@ -37,8 +37,8 @@ test "work is passed along a chain of territories" {
 }
 
 // Ann lives in a town one column wide, and Bo in one of three. Cy may own land between them, and
-// then has a fair share of the work in a home at its top. A straight way along Ann's row would take
-// one district from Bo's town, and the allowance and Ann's limit may be just enough for that.
+// then has as much work as Bo, in a home at its top. A straight way along Ann's row would take one
+// district from Bo's town, and the allowance and Ann's limit may be just enough for that.
 test "however wide the empty land, work crosses it if the allowance, pins and limits permit" {
   set_time_limit(120s)
   var rng = random.new(each(0..60))
@@ -61,7 +61,7 @@ test "however wide the empty land, work crosses it if the allowance, pins and li
   allowance = if rng.chance(0.5) { needed } else { 1_000 }
   scenario = maps.weighted_grid(rows.map(each => each[..]), allowance, at => {
     if at % width == 0 or at % width >= town { return (1_000, 1) }
-    (if has_cy and at == border { 2_000 * height } else { 0 }, accounts)
+    (if has_cy and at == border { 3_000 * height } else { 0 }, accounts)
   })
 
   var limits = scenario.starting_limits(), pins = no_pins(scenario)

@@ -276,6 +276,18 @@ def test_longest_trip():
     tighten_limit(scenario | {"max_trip": 499_979_999})
 
 
+def test_longest_stretch_with_no_visits():
+    count = 50_000
+    borders = [(at, at + 1) for at in range(count - 1)]
+    scenario = make_drawn_scenario(borders, [0] + [1] * (count - 1), [0, count - 1], count - 3)
+    for district in scenario["districts"][1:-3]:
+        district["hours"] = 0
+    call = Call(scenario)
+    call.read_until("settled")
+    assert call.latest["imbalance_hours"] == 0
+    call.stop()
+
+
 def test_pin_whose_long_corridor_is_over_the_allowance():
     scenario = make_scenario(grid(25_000, 2), 2, 0.001)
     scenario["representatives"] = [{"id": "r0", "home": "d0"}, {"id": "r1", "home": "d25000"}]
