@@ -142,7 +142,9 @@ pub fn Call.pin(
   var pins = @pins
   pins[district] = person
   best = @plan_for(pins, @limits) else fail PinError.no_plan
-  @propose(@plan_ahead(pins, waiting(), best))
+  replacement = @plan_ahead(pins, waiting(), best)
+  @propose(replacement)
+  prove honors(pins, @latest.owners)
   @pins = pins
   @search.start_over()
 }
@@ -305,6 +307,9 @@ fn Call.plan_ahead(
   waiting: WaitingPins,
   take best: Frozen<Plan>,
 ) -> Frozen<Plan> {
+  proved require @can_propose(best.value, pins)
+  claim @can_propose(result.value, pins)
+
   if waiting.all((district, person) => best.owners[district] == person) { return best }
 
   var starts: List<List<Size>> = [best.owners, @scenario.value.todays_owners()]
@@ -320,6 +325,12 @@ fn Call.plan_ahead(
   })
 
   chosen else panic("`best` is a candidate")
+}
+
+spec fn Call.can_propose(self, next: Plan, pins: [Size?]) -> Bool {
+  next.is_valid(@scenario.value)
+    and honors(pins, next.owners)
+    and keeps_limits(@scenario.value, @limits, next.owners)
 }
 
 // The remembered plans that keep these pins and limits, and each of `starts` that can be mended to.
