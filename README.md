@@ -86,7 +86,7 @@ What the search finds is also checked to be better than the latest proposal, and
 - *Your pins.* `pinned` names the district and the representative that you asked for. From then until that call's `done`, every proposal that's sent for it lists the district once, under that representative. A pin makes a new proposal only if the latest one doesn't honor it.
 - *Your limits.* `limited` names the representative and the limit that you asked for. From then until their next `limited` or that call's `done`, no proposal that's sent for it shows them a longer trip. A limit makes a new proposal only if the latest one breaks it, and changes no pin and nobody else's limit.
 - *Your restores.* A restore is accepted just when the call remembers that proposal and it keeps the pins and limits that now hold, unless the request is refused as `failed`. `restored` names the number that you asked for, and the proposal that then stands gives every district to the same person as that one did. It's a new proposal just when the latest differs, and `settled` follows. Nothing else is then proposed for that call until another request names it, and its deadline is unchanged.
-- *Your other calls.* A request changes only the call that it names, a round of the search changes only one call, and a refused request changes nothing. Whatever a line says, the server doesn't hang up in answer to it while a call is open. But calls share time and memory, so one can slow another, or make it end as `failed`.
+- *Your other calls.* A request changes only the call that it names, a round of the search changes only one call, and a refused request changes nothing. The rule that closes a connection after a line with no `call` never applies while a call is open. But calls share time and memory, so one can slow another, or make it end as `failed`.
 - *Your time.* When the server looks for calls whose time is up, it ends exactly those whose deadline has passed.
 - *Valid territories are accepted.* If today's territories obey the rules and keep the limits, they come back as proposal 1. The scenario has to be within the sizes above, with no repeated or unknown id, no district that borders itself and no travel that's missing or left over. It can still be refused for a call name that's in use, a connection with 16 calls open or a server that's short of memory, or as `failed`.
 - *You can keep today's territories.* As long as every pin is to today's owner, a pin or a limit is accepted if today's territories obey the rules and keep the limits that would then hold.
@@ -101,11 +101,12 @@ What the search finds is also checked to be better than the latest proposal, and
 
 **Only tested:**
 - That every reply is sent, and in order, along with `stop`, setting deadlines and waking for them, the other time limits, the calls' turns, which pins wake a settled search, and the wording of errors.
+- That no error but `too_long`, `idle` and `shutting_down` ends a connection with a call open, that newcomers are refused while a large call has room, and that thousands of pins take only seconds.
 - That a panic or a limit ends only its own call or request. The tests plant a panic in a search and one in a pin, since no request is known to cause one, and run the built server short of memory. Receiving a line and writing a reply aren't contained, so running out of memory there still ends the connection.
 - That a bad scenario is refused, mending today's territories, and finding a plan for any other pin or limit.
 - How good the plans are. The search matches an exhaustive one on 500 small maps, with and without limits, and evens out 3,000 districts without going past today's longest trip. It moves work across districts with no hours, though it can miss the way if pins, limits and the allowance leave very few. It needn't find the best plan in general, and `settled` doesn't mean that no better one exists.
 
-src/manager.tests rechecks the rules and the order of proposals from the request's ids, with code of its own, on generated maps, pins, limits and restores. test/largest.py rechecks the rules on what the built server sends, at the largest sizes.
+src/manager.tests rechecks the rules and the order of proposals from the request's ids, with code of its own, on generated maps, pins, limits and restores. test/largest.py rechecks the rules on what the built server sends, at the largest sizes. The other scripts in test/ run it short of memory and with batches of pins, and slow/ has one that takes too long for the gate.
 
 ## Code
 

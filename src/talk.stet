@@ -36,7 +36,7 @@ pub fn handle_connection(edit connection: listener.Connection) {
 }
 
 fn converse(edit connection: listener.Connection, edit session: Session) {
-  // Whatever a line says, the server never chooses to hang up on an open call.
+  // Returning closes the connection, which no refusal does while a call is open.
   claim if succeeds {
     every id: Id { not session.has(id) }
   }
