@@ -3,10 +3,14 @@ import random
 import tasks
 import server/scenarios { checkpoint, send_sigterm, wait, write_bytes }
 import ./client {
-  decoded, two_person_grid, empty_road, exchange, gist, line_for, limit, line_map, loop_map, pin,
-  plans, receive, restore, send, short_map, solve, stop, with_max_trip,
+  decoded, exchange, gist, limit, pin, plans, receive, restore, send, solve, stop, with_field,
 }
 import ./manager { Manager }
+import ./protocol { Solve }
+import ./samples {
+  ring_with_shortcut, row_of_four, row_of_three, row_with_empty_land, row_with_travel,
+  two_person_grid,
+}
 import ./scenario { Id }
 
 fn with_server(scene: fn()) {
@@ -15,7 +19,7 @@ fn with_server(scene: fn()) {
 
 test "a call begins with today's territories, improves them, and can be stopped" with scenarios {
   with_server(() => {
-    expect send("a", solve("q")) == [
+    expect send("a", solve(row_of_four())) == [
       `{"type":"started","call":"q"}`,
       `{"type":"proposal","call":"q","number":1,"imbalance_hours":8.50,"accounts_moved":0,"moves":[],`
         + `"territories":[{"representative":"ann","hours":28.50,"longest_trip":2,"farthest":"c",`
@@ -35,8 +39,8 @@ test "a call begins with today's territories, improves them, and can be stopped"
 
 test "scenarios on one connection take turns, each with its own allowance" with scenarios {
   with_server(() => {
-    tight = solve("tight").replace(`"max_accounts_moved":5`, `"max_accounts_moved":2`)
-    expect gist(send("a", tight + "\n" + solve("loose"))) == [
+    tight = solve(Solve { ..row_of_four("tight"), max_accounts_moved: 2 })
+    expect gist(send("a", tight + "\n" + solve(row_of_four("loose")))) == [
       "tight started", "tight #1 abc|d", "loose started", "loose #1 abc|d", "loose #2 ab|cd",
       "tight settled", "loose settled",
     ]
@@ -46,15 +50,16 @@ test "scenarios on one connection take turns, each with its own allowance" with 
 test "nobody is moved if the workloads are even enough" with scenarios {
   with_server(() => {
     // Today's imbalance is 8.5 hours, which is 42.5% of the mean.
-    within = solve("q").replace(`"solve",`, `"solve","tolerance_percent":42.5,`)
-    expect gist(send("a", within)) == ["q started", "q #1 abc|d", "q settled"]
-    expect gist(send("b", within.replace("42.5", "42.49"))).has("q #2 ab|cd")
+    within = Solve { ..row_of_four(), tolerance_percent: 42.5 }
+    expect gist(send("a", solve(within))) == ["q started", "q #1 abc|d", "q settled"]
+    beyond = Solve { ..row_of_four(), tolerance_percent: 42.49 }
+    expect gist(send("b", solve(beyond))).has("q #2 ab|cd")
   })
 }
 
 test "a pin during a search takes a district back to today's owner" with scenarios {
   with_server(() => {
-    lines = send("a", solve("q") + "\n" + `{"type":"pin","call":"q","district":"c"}`)
+    lines = send("a", solve(row_of_four()) + "\n" + `{"type":"pin","call":"q","district":"c"}`)
     expect gist(lines)
       == ["q started", "q #1 abc|d", "q #2 ab|cd", "q pinned c ann #3", "q #3 abc|d", "q settled"]
     expect lines[3]
@@ -64,17 +69,17 @@ test "a pin during a search takes a district back to today's owner" with scenari
 
 test "a pin can give a district to someone who was never offered it" with scenarios {
   with_server(() => {
-    _ = send("a", solve("q"))
+    _ = send("a", solve(row_of_four()))
     expect gist(send("a", pin("q", "b", "bo"))) == ["q pinned b bo #3", "q #3 a|bcd", "q settled"]
 
-    _ = send("a", solve("r").replace(`moved":5`, `moved":4`))
+    _ = send("a", solve(Solve { ..row_of_four("r"), max_accounts_moved: 4 }))
     expect gist(send("a", pin("r", "b", "bo"))) == ["r no_plan"]
   })
 }
 
 test "a pin on an empty road takes back the work that crossed it" with scenarios {
   with_server(() => {
-    expect plans(send("a", line_for(empty_road()))).last()?.ends_with("at 0.00") == true
+    expect plans(send("a", solve(row_with_empty_land()))).last()?.ends_with("at 0.00") == true
     lines = send("a", pin("q", "d4", "bo"))
     expect gist(lines)[0].starts_with("q pinned d4 bo") and gist(lines).last() == "q settled"
     expect lines[lines.size - 2].contains(`"imbalance_hours":10.00,"accounts_moved":0,"moves":[],`)
@@ -83,7 +88,7 @@ test "a pin on an empty road takes back the work that crossed it" with scenarios
 
 test "a pin that can't be honored is refused, and leaves the proposal standing" with scenarios {
   with_server(() => {
-    _ = send("a", solve("q"))
+    _ = send("a", solve(row_of_four()))
     expect gist(send("a", pin("q", "z"))) == ["q bad_pin"]
     expect gist(send("a", pin("q", "b", "zed"))) == ["q bad_pin"]
     expect gist(send("a", pin("q", "a", "bo"))) == ["q bad_pin"]
@@ -94,7 +99,7 @@ test "a pin that can't be honored is refused, and leaves the proposal standing" 
 
     expect gist(send("a", pin("q", "c"))) == ["q bad_pin"]
 
-    _ = send("a", solve("r") + "\n" + pin("r", "c"))
+    _ = send("a", solve(row_of_four("r")) + "\n" + pin("r", "c"))
     expect gist(send("a", pin("r", "b", "bo"))) == ["r no_plan"]
     expect gist(send("a", pin("r", "b"))) == ["r pinned b ann #3"]
   })
@@ -116,7 +121,7 @@ test "pins sent at once, in any order, need only a few proposals if one plan kee
   with_server(() => {
     request = two_person_grid(16, 4, x => (10, 1, if x < 3 { "ann" } else { "bo" }))
     var manager = Manager(request)
-    manager.read(send("a", line_for(request)).map(line => decoded(line)))
+    manager.read(send("a", solve(request)).map(line => decoded(line)))
     replies = send("a", requests.join("\n")).map(line => decoded(line))
     manager.read(replies.filter(reply => reply is not :error(_)))
 
@@ -138,7 +143,8 @@ test "managers who pin at the same time don't affect each other's calls" with sc
   with_server(() => {
     people: List<Id> = ["ann", "bo"]
     replies = simulate(only: [], () => tasks.map(people, person => {
-      gist(send(person, [solve("q"), solve("r"), pin("q", "c", person)].join("\n")))
+      requests = [solve(row_of_four()), solve(row_of_four("r")), pin("q", "c", person)]
+      gist(send(person, requests.join("\n")))
     }))
 
     expect replies[0].last_where(line => line.starts_with("q #"))?.ends_with("abc|d") == true
@@ -151,103 +157,118 @@ test "managers who pin at the same time don't affect each other's calls" with sc
 
 test "today's territories are mended first, if the allowance covers that" with scenarios {
   with_server(() => {
-    homeless = solve("q").replace(`"owner":"bo"`, `"owner":"ann"`)
-    expect gist(send("a", homeless.replace(`moved":5`, `moved":0`))) == ["q no_plan"]
-    expect gist(send("a", homeless.replace(`moved":5`, `moved":3`)))
+    var homeless = row_of_four()
+    homeless.districts[3].owner = "ann"
+    expect gist(send("a", solve(Solve { ..homeless, max_accounts_moved: 0 }))) == ["q no_plan"]
+    expect gist(send("a", solve(Solve { ..homeless, max_accounts_moved: 3 })))
       == ["q started", "q #1 abc|d", "q settled"]
   })
 }
 
 test "each territory shows its longest trip and its farthest district" with scenarios {
   with_server(() => {
-    shown = plans(send("a", line_map))
+    shown = plans(send("a", solve(row_with_travel())))
     expect shown.first() == "abcd 60 to d, e 0 to e, at 30.00"
     expect shown.last() == "a 0 to a, bcde 90 to b, at 0.00"
 
-    var untimed = line_map
-    for time in [10, 20, 30, 40] { untimed = untimed.replace("\"travel\":[{time}],", "") }
-    expect plans(send("b", untimed)).last() == "a 0 to a, bcde 3 to b, at 0.00"
+    var untimed = row_with_travel()
+    for edit district in untimed.districts { district.travel = none }
+    expect plans(send("b", solve(untimed))).last() == "a 0 to a, bcde 3 to b, at 0.00"
 
-    both_ways = line_map.replace(`["c"],"travel":[20]`, `["c","a"],"travel":[20,5]`)
-    expect plans(send("c", both_ways))[0].starts_with("abcd 55 to d,")
-    tied = loop_map.replace("[10,30]", "[10,20]")
-    expect plans(send("d", tied))[0].starts_with("abcd 20 to c,")
+    var both_ways = row_with_travel()
+    both_ways.districts[1].neighbors = ["c", "a"]
+    both_ways.districts[1].travel = [20, 5]
+    expect plans(send("c", solve(both_ways)))[0].starts_with("abcd 55 to d,")
+    tied = ring_with_shortcut(a_to_d: 20)
+    expect plans(send("d", solve(tied)))[0].starts_with("abcd 20 to c,")
   })
+}
+
+// Gives one border this time, in range or not.
+fn solve_with_travel(time: Int) -> Text {
+  with_field(solve(row_with_travel()), "districts/2/travel", "[{time}]")
 }
 
 test "travel that's missing, left over or out of range is refused" with scenarios {
   with_server(() => {
-    expect gist(send("a", line_map.replace("[30]", "[30,30]"))) == ["q bad_scenario"]
-    expect gist(send("a", line_map.replace(`"travel":[30],`, ""))) == ["q bad_scenario"]
-    expect gist(send("a", line_map.replace("[30]", "[0]"))) == ["q bad_request"]
+    var request = row_with_travel()
+    request.districts[2].travel = [30, 30]
+    expect gist(send("a", solve(request))) == ["q bad_scenario"]
+    request.districts[2].travel = none
+    expect gist(send("a", solve(request))) == ["q bad_scenario"]
+    expect gist(send("a", solve_with_travel(0))) == ["q bad_request"]
   })
 }
 
 test "travel that's out of range is told the range that's accepted" with scenarios {
   with_server(() => {
     for time in [-1, 0, 10_001, 86_400] {
-      expect send("a", line_map.replace("[30]", "[{time}]")) == [
+      expect send("a", solve_with_travel(time)) == [
         `{"type":"error","call":"q","code":"bad_request","message":"\"districts[2].travel[0]\": must be 1 to 10000"}`,
       ]
     }
 
     for time in [1, 10_000] {
-      expect gist(send("with {time}", line_map.replace("[30]", "[{time}]")))[0] == "q started"
+      expect gist(send("with {time}", solve_with_travel(time)))[0] == "q started"
     }
   })
 }
 
 test "a trip may equal its limit, and a person's own limit replaces the scenario's" with scenarios {
   with_server(() => {
-    expect plans(send("a", with_max_trip(line_map, 70))).last()
+    expect plans(send("a", solve(Solve { ..row_with_travel(), max_trip: 70 }))).last()
       == "ab 10 to b, cde 70 to c, at 10.00"
-    expect plans(send("b", with_max_trip(line_map, 69))).last()
+    expect plans(send("b", solve(Solve { ..row_with_travel(), max_trip: 69 }))).last()
       == "abc 30 to c, de 40 to d, at 20.00"
 
-    higher = with_max_trip(line_map, 69).replace(`"home":"e"`, `"home":"e","max_trip":90`)
-    expect plans(send("c", higher)).last() == "a 0 to a, bcde 90 to b, at 0.00"
-    lower = with_max_trip(line_map, 90).replace(`"home":"e"`, `"home":"e","max_trip":0`)
-    expect plans(send("d", lower)) == ["abcd 60 to d, e 0 to e, at 30.00"]
+    var higher = Solve { ..row_with_travel(), max_trip: 69 }
+    higher.representatives[1].max_trip = 90
+    expect plans(send("c", solve(higher))).last() == "a 0 to a, bcde 90 to b, at 0.00"
+    var lower = Solve { ..row_with_travel(), max_trip: 90 }
+    lower.representatives[1].max_trip = 0
+    expect plans(send("d", solve(lower))) == ["abcd 60 to d, e 0 to e, at 30.00"]
   })
 }
 
 test "giving away a shortcut counts against the limit of the person who loses it" with scenarios {
   with_server(() => {
-    expect plans(send("a", with_max_trip(loop_map, 60))).last()
-      == "acd 60 to c, be 10 to b, at 0.00"
-    expect plans(send("b", with_max_trip(loop_map, 59))).last()
-      == "ad 30 to d, bce 20 to c, at 5.00"
-    expect plans(send("c", with_max_trip(loop_map, 59, allowance: 1)))
-      == ["abcd 30 to d, e 0 to e, at 10.00"]
+    enough = Solve { ..ring_with_shortcut(), max_trip: 60 }
+    expect plans(send("a", solve(enough))).last() == "acd 60 to c, be 10 to b, at 0.00"
+    short = Solve { ..enough, max_trip: 59 }
+    expect plans(send("b", solve(short))).last() == "ad 30 to d, bce 20 to c, at 5.00"
+    one_move = Solve { ..short, max_accounts_moved: 1 }
+    expect plans(send("c", solve(one_move))) == ["abcd 30 to d, e 0 to e, at 10.00"]
   })
 }
 
 test "territories that are over a limit today are mended first" with scenarios {
   with_server(() => {
-    expect plans(send("a", with_max_trip(line_map, 40))) == ["abc 30 to c, de 40 to d, at 20.00"]
+    expect plans(send("a", solve(Solve { ..row_with_travel(), max_trip: 40 })))
+      == ["abc 30 to c, de 40 to d, at 20.00"]
   })
 }
 
 test "a refusal names a district that's too far today, its trip and its limit" with scenarios {
   with_server(() => {
-    for (max_trip, allowance) in [(40, 0), (39, 5)] {
-      lines = send("a", with_max_trip(line_map, max_trip, allowance))
+    for (max_trip, max_accounts_moved) in [(40, 0), (39, 5)] {
+      lines = send("a", solve(Solve { ..row_with_travel(), max_trip, max_accounts_moved }))
       expect gist(lines) == ["q no_plan"]
       expect lines[0].contains("the trip to district d is 60, over the limit of {max_trip},")
     }
 
-    tied = with_max_trip(loop_map.replace("[10,30]", "[10,20]"), 5)
-    expect send("a", tied)[0].contains("the trip to district c is 20, over the limit of 5,")
+    tied = Solve { ..ring_with_shortcut(a_to_d: 20), max_trip: 5 }
+    expect send("a", solve(tied))[0].contains("the trip to district c is 20, over the limit of 5,")
 
     // Bo's b has no way home, and nor have Ann's c and d, so none of them has a trip.
-    cut_off = line_map.replace(`[20],"hours":10,"owner":"ann"`, `[20],"hours":10,"owner":"bo"`)
-    expect send("a", with_max_trip(cut_off, 5))[0].contains("within the allowance and the limits")
+    var cut_off = Solve { ..row_with_travel(), max_trip: 5 }
+    cut_off.districts[1].owner = "bo"
+    expect send("a", solve(cut_off))[0].contains("within the allowance and the limits")
   })
 }
 
 test "a higher limit wakes the search, and allows a pin that was refused" with scenarios {
   with_server(() => {
-    expect gist(send("a", with_max_trip(line_map, 70))).last_items(2)
+    expect gist(send("a", solve(Solve { ..row_with_travel(), max_trip: 70 }))).last_items(2)
       == ["q #2 ab|cde", "q settled"]
     expect gist(send("a", pin("q", "b", "bo"))) == ["q no_plan"]
 
@@ -261,7 +282,7 @@ test "a higher limit wakes the search, and allows a pin that was refused" with s
 
 test "a lower limit forces a new proposal, but never costs a pin" with scenarios {
   with_server(() => {
-    _ = send("a", line_map)
+    _ = send("a", solve(row_with_travel()))
     expect gist(send("a", pin("q", "d", "bo"))) == ["q pinned d bo #2"]
     expect gist(send("a", limit("q", "bo", 40)))
       == ["q limited bo 40 #3", "q #3 abc|de", "q settled"]
@@ -281,7 +302,7 @@ test "a lower limit forces a new proposal, but never costs a pin" with scenarios
 
 test "today's territories can be pinned once their limit is raised" with scenarios {
   with_server(() => {
-    _ = send("a", with_max_trip(line_map, 40))
+    _ = send("a", solve(Solve { ..row_with_travel(), max_trip: 40 }))
     expect gist(send("a", pin("q", "d"))) == ["q no_plan"]
     expect gist(send("a", limit("q", "ann", 60))) == ["q limited ann 60 #1", "q settled"]
     expect gist(send("a", pin("q", "d"))) == ["q pinned d ann #2", "q #2 abcd|e", "q settled"]
@@ -290,7 +311,7 @@ test "today's territories can be pinned once their limit is raised" with scenari
 
 test "a limit doesn't extend the call's time" with scenarios {
   with_server(() => {
-    _ = send("a", line_map)
+    _ = send("a", solve(row_with_travel()))
     wait(25s)
     expect gist(send("a", limit("q", "bo", 0))) == ["q limited bo 0 #3", "q #3 abcd|e", "q settled"]
     wait(5s)
@@ -300,7 +321,7 @@ test "a limit doesn't extend the call's time" with scenarios {
 
 test "a restored proposal is the same but for its number, and the search rests" with scenarios {
   with_server(() => {
-    lines = send("a", short_map)
+    lines = send("a", solve(row_of_three()))
     expect plans(lines) == ["ab 1 to b, c 0 to c, at 10.00", "a 0 to a, bc 1 to b, at 0.00"]
     expect send("a", `{"type":"restore","call":"q","proposal":1}`) == [
       `{"type":"restored","call":"q","from":1,"proposal":3}`,
@@ -313,10 +334,10 @@ test "a restored proposal is the same but for its number, and the search rests" 
 
 test "restoring the territories that already stand makes no new proposal" with scenarios {
   with_server(() => {
-    _ = send("a", short_map)
+    _ = send("a", solve(row_of_three()))
     expect gist(send("a", restore("q", 2))) == ["q restored #2 as #2", "q settled"]
 
-    _ = send("b", short_map)
+    _ = send("b", solve(row_of_three()))
     expect gist(send("b", restore("q", 1))) == ["q restored #1 as #3", "q #3 ab|c", "q settled"]
     expect gist(send("b", restore("q", 1))) == ["q restored #1 as #3", "q settled"]
     lines = send("b", restore("q", 2))
@@ -329,7 +350,7 @@ test "after a restore, only a limit or a pin that forces a proposal wakes the se
     with scenarios {
   with_server(() => {
     for connection in ["a", "b"] {
-      _ = send(connection, short_map)
+      _ = send(connection, solve(row_of_three()))
       _ = send(connection, restore("q", 1))
     }
 
@@ -344,7 +365,7 @@ test "after a restore, only a limit or a pin that forces a proposal wakes the se
 
 test "restored proposals are remembered and forgotten like any other" with scenarios {
   with_server(() => {
-    _ = send("a", short_map.replace(`"solve",`, `"solve","seconds":300,`))
+    _ = send("a", solve(Solve { ..row_of_three(), seconds: 300 }))
     for number in 1..=32 {
       expect gist(send("a", restore("q", number)))[0] == "q restored #{number} as #{number + 2}"
     }
@@ -362,7 +383,7 @@ fn bad_restore(number: Int, reason: Str) -> Text {
 
 test "a restore needs an open call, and the number of a proposal that it has made" with scenarios {
   with_server(() => {
-    _ = send("a", short_map)
+    _ = send("a", solve(row_of_three()))
     expect send("a", restore("q", 3)) == [bad_restore(3, "it hasn't been made yet")]
     expect gist(send("a", restore("q", 1_000_000_000))) == ["q bad_restore"]
     for number in ["0", "-1", "1.5", "1000000001", `"1"`, "null"] {
@@ -378,7 +399,7 @@ test "a restore needs an open call, and the number of a proposal that it has mad
 
 test "a restore never costs a pin or a limit" with scenarios {
   with_server(() => {
-    _ = send("a", short_map)
+    _ = send("a", solve(row_of_three()))
     _ = send("a", limit("q", "ann", 0))
     expect send("a", restore("q", 1)) == [bad_restore(1, "it gives ann a trip over their limit")]
     _ = send("a", limit("q", "ann", 1))
@@ -392,7 +413,8 @@ test "a restore never costs a pin or a limit" with scenarios {
 
 test "a restore during a search rests only that call, and doesn't extend its time" with scenarios {
   with_server(() => {
-    expect gist(send("a", [short_map, solve("r"), restore("q", 1)].join("\n"))) == [
+    requests = [solve(row_of_three()), solve(row_of_four("r")), restore("q", 1)]
+    expect gist(send("a", requests.join("\n"))) == [
       "q started",
       "q #1 ab|c",
       "q #2 a|bc",
@@ -413,7 +435,7 @@ test "a restore during a search rests only that call, and doesn't extend its tim
 
 test "nothing follows a stop in the middle of a search" with scenarios {
   with_server(() => {
-    expect gist(send("a", solve("q") + "\n" + stop("q")))
+    expect gist(send("a", solve(row_of_four()) + "\n" + stop("q")))
       == ["q started", "q #1 abc|d", "q #2 ab|cd", "q stopped"]
     expect receive("a").is_empty()
   })
@@ -421,7 +443,7 @@ test "nothing follows a stop in the middle of a search" with scenarios {
 
 test "a call ends when its time is up, even with half a request waiting" with scenarios {
   with_server(() => {
-    _ = exchange("a", solve("q") + "\n" + stop("q")[..9])
+    _ = exchange("a", solve(row_of_four()) + "\n" + stop("q")[..9])
     wait(28s)
     expect receive("a").is_empty()
     expect gist(receive("a")) == ["q time_up"]
@@ -432,7 +454,7 @@ test "a call ends when its time is up, even with half a request waiting" with sc
 test "a line may arrive in pieces, with or without a call open" (cuts: (u8, u8)) with scenarios {
   with_server(() => {
     for call in ["q", "r"] {
-      line = solve(call) + "\r\n"
+      line = solve(row_of_four(call)) + "\r\n"
       second = line.size - 1 - cuts.0
       first = max(second - cuts.1, 0)
       expect exchange("a", line[..first]).is_empty()
@@ -444,8 +466,8 @@ test "a line may arrive in pieces, with or without a call open" (cuts: (u8, u8))
 
 test "each call ends at its own time" with scenarios {
   with_server(() => {
-    _ = send("a", solve("long").replace(`"solve",`, `"solve","seconds":50,`))
-    _ = send("a", solve("short"))
+    _ = send("a", solve(Solve { ..row_of_four("long"), seconds: 50 }))
+    _ = send("a", solve(row_of_four("short")))
     wait(30s)
     expect gist(receive("a")) == ["short time_up"]
     wait(20s)
@@ -455,7 +477,7 @@ test "each call ends at its own time" with scenarios {
 
 test "a pin wakes a settled search, but doesn't extend the call's time" with scenarios {
   with_server(() => {
-    expect gist(send("a", solve("q"))).last() == "q settled"
+    expect gist(send("a", solve(row_of_four()))).last() == "q settled"
     wait(25s)
     expect gist(send("a", pin("q", "c"))) == ["q pinned c ann #3", "q #3 abc|d", "q settled"]
     wait(5s)
@@ -465,7 +487,7 @@ test "a pin wakes a settled search, but doesn't extend the call's time" with sce
 
 test "a manager may just listen for as long as a call is open" with scenarios {
   with_server(() => {
-    _ = send("a", solve("q").replace(`"solve",`, `"solve","seconds":300,`))
+    _ = send("a", solve(Solve { ..row_of_four(), seconds: 300 }))
     wait(290s)
     expect gist(send("a", stop("q"))) == ["q stopped"]
   })
@@ -473,33 +495,38 @@ test "a manager may just listen for as long as a call is open" with scenarios {
 
 test "a call's name belongs to its connection" with scenarios {
   with_server(() => {
-    first = send("a", solve("q"))
-    expect gist(send("a", solve("q"))) == ["q call_in_use"]
+    first = send("a", solve(row_of_four()))
+    expect gist(send("a", solve(row_of_four()))) == ["q call_in_use"]
     expect gist(send("b", stop("q"))) == ["q unknown_call"]
-    expect send("b", solve("q")) == first
+    expect send("b", solve(row_of_four())) == first
     expect gist(send("a", stop("q"))) == ["q stopped"]
-    expect send("a", solve("q")) == first
+    expect send("a", solve(row_of_four())) == first
   })
 }
 
 test "a connection may have 16 calls open" with scenarios {
   with_server(() => {
-    for n in 0..16 { expect gist(send("a", solve("q{n}")))[0] == "q{n} started" }
-    expect gist(send("a", solve("extra"))) == ["extra busy"]
+    for n in 0..16 {
+      expect gist(send("a", solve(row_of_four("q{n}"))))[0] == "q{n} started"
+    }
+
+    expect gist(send("a", solve(row_of_four("extra")))) == ["extra busy"]
     _ = send("a", stop("q3"))
-    expect gist(send("a", solve("extra")))[0] == "extra started"
+    expect gist(send("a", solve(row_of_four("extra"))))[0] == "extra started"
   })
 }
 
 test "a mistake in a call is explained, and the connection carries on" with scenarios {
   with_server(() => {
-    expect send("a", solve("q").replace("10.5", "-1")) == [
+    expect send("a", with_field(solve(row_of_four()), "districts/1/hours", "-1")) == [
       `{"type":"error","call":"q","code":"bad_request","message":"\"districts[1].hours\": must be 0 to 1000000"}`,
     ]
-    expect send("a", solve("q").replace(`"accounts":4`, `"acounts":4`)) == [
+    expect send("a", with_field(solve(row_of_four()), "districts/0/acounts", "4")) == [
       `{"type":"error","call":"q","code":"bad_request","message":"\"districts[0].acounts\": line 1: acounts isn't allowed here. Did you mean accounts?"}`,
     ]
-    expect send("a", solve("q").replace(`["d"]`, `["z"]`)) == [
+    var misspelled = row_of_four()
+    misspelled.districts[2].neighbors = ["z"]
+    expect send("a", solve(misspelled)) == [
       `{"type":"error","call":"q","code":"bad_scenario","message":"district c has an unknown neighbor, z"}`,
     ]
   })
@@ -508,15 +535,16 @@ test "a mistake in a call is explained, and the connection carries on" with scen
 // Some Windows tools begin each file with this mark.
 test "a mistake after a byte-order mark doesn't end the connection's other calls" with scenarios {
   with_server(() => {
-    expect gist(send("a", "\u{feff}" + solve("q")))[0] == "q started"
-    expect gist(send("a", "\u{feff}" + solve("r").replace("10.5", "-1"))) == ["r bad_request"]
+    expect gist(send("a", "\u{feff}" + solve(row_of_four())))[0] == "q started"
+    mistaken = with_field(solve(row_of_four("r")), "districts/1/hours", "-1")
+    expect gist(send("a", "\u{feff}" + mistaken)) == ["r bad_request"]
     expect gist(send("a", stop("q"))) == ["q stopped"]
   })
 }
 
 test "a stray line is refused, and closes the connection only once no call is open" with scenarios {
   with_server(() => {
-    _ = send("a", line_for(empty_road()))
+    _ = send("a", solve(row_with_empty_land()))
     expect gist(send("a", pin("q", "d4", "bo")))[0].starts_with("q pinned d4 bo")
     for stray in [
       "",
@@ -536,10 +564,16 @@ test "a stray line is refused, and closes the connection only once no call is op
 }
 
 // Any bytes but a newline, in place of part of a valid request.
-data Damage { request: u8, from: u8, size: u8, bytes: List<u8> }
+data Damage { request: u8, from: u16, size: u8, bytes: List<u8> }
 
 fn damaged_line(damage: Damage) -> List<u8> {
-  requests = [solve("r"), pin("q", "d"), limit("q", "ann", 9), restore("q", 1), stop("q")]
+  requests = [
+    solve(row_of_four("r")),
+    pin("q", "d"),
+    limit("q", "ann", 9),
+    restore("q", 1),
+    stop("q"),
+  ]
   request = requests[damage.request % requests.size].bytes
   from = damage.from % request.size
   rest = request[from..][min(Int(damage.size), request.size - from)..]
@@ -550,9 +584,8 @@ test "no line that's refused as bad_request costs a call, a pin, a limit or a pr
   damage: Damage,
 ) with scenarios {
   with_server(() => {
-    for connection in ["clumsy", "careful"] {
-      _ = send(connection, [line_map, limit("q", "bo", 70), pin("q", "b")].join("\n"))
-    }
+    requests = [solve(row_with_travel()), limit("q", "bo", 70), pin("q", "b")]
+    for connection in ["clumsy", "careful"] { _ = send(connection, requests.join("\n")) }
 
     reply = write_bytes("clumsy", damaged_line(damage), 1s)
     if not reply.bytes().contains(`"code":"bad_request"`) { return }
@@ -565,7 +598,7 @@ test "no line that's refused as bad_request costs a call, a pin, a limit or a pr
 
 test "a first line that names no call closes the connection" with scenarios {
   with_server(() => {
-    reply = write_bytes("a", "hello\n{solve("q")}\n", 1s)
+    reply = write_bytes("a", "hello\n{solve(row_of_four())}\n", 1s)
     expect reply.bytes().starts_with(`{"type":"error","code":"bad_request",`)
     expect not reply.bytes().contains("started")
     expect reply.is_closed()
@@ -583,7 +616,7 @@ test "a silent client is dropped after a minute" with scenarios {
 
 test "the minute of silence starts when the last call ends" with scenarios {
   with_server(() => {
-    _ = send("a", solve("q").replace(`"solve",`, `"solve","seconds":300,`))
+    _ = send("a", solve(Solve { ..row_of_four(), seconds: 300 }))
     wait(330s)
     expect gist(receive("a")) == ["q time_up"]
     wait(30s)
@@ -594,10 +627,7 @@ test "the minute of silence starts when the last call ends" with scenarios {
 test "a client that stalls in the middle of a line is dropped, even with a call open"
     with scenarios {
   with_server(() => {
-    _ = exchange(
-      "a",
-      solve("q").replace(`"solve",`, `"solve","seconds":300,`) + "\n" + stop("q")[..9],
-    )
+    _ = exchange("a", solve(Solve { ..row_of_four(), seconds: 300 }) + "\n" + stop("q")[..9])
     wait(61s)
     expect gist(receive("a")) == ["- idle"]
   })
@@ -605,10 +635,10 @@ test "a client that stalls in the middle of a line is dropped, even with a call 
 
 test "a client that stops reading is dropped after a minute, and holds up nobody" with scenarios {
   with_server(() => {
-    long = solve("long").replace(`"solve",`, `"solve","seconds":300,`)
+    long = solve(Solve { ..row_of_four("long"), seconds: 300 })
     flood = long + "\n" + "{stop("x".repeat(64))}\n".repeat(2_000)
     for connection in ["late", "gone"] { _ = write_bytes(connection, flood, 0s) }
-    expect gist(send("other", solve("q"))).has("q #2 ab|cd")
+    expect gist(send("other", solve(row_of_four()))).has("q #2 ab|cd")
 
     wait(55s)
     expect gist(receive("late")).count(line => line.ends_with("unknown_call")) == 2_000
@@ -620,7 +650,7 @@ test "a client that stops reading is dropped after a minute, and holds up nobody
 
 test "a shutdown tells the client, and doesn't wait for it" with scenarios {
   with_server(() => {
-    _ = send("a", solve("q"))
+    _ = send("a", solve(row_of_four()))
     since = checkpoint()
     send_sigterm()
     expect since.exit_codes() == [0]

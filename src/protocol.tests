@@ -1,27 +1,26 @@
 import ./client
+import ./samples
 
-// Whether the sample request is still read, once part of it is replaced.
-fn accepts(part: Str, replacement: Str) -> Bool {
-  expect client.solve("q").contains(part)
-  _ = parse(client.solve("q").replace(part, replacement)) catch _ { return false }
-  true
+// Whether a valid request is still read, once one of its fields is set to this JSON.
+fn accepts(path: Str, value: Str) -> Bool {
+  complaint(client.with_field(client.solve(samples.row_of_four()), path, value)) is none
 }
 
 test "each field is accepted up to its limit, and no further" {
-  for (part, field, lowest, too_low, highest, too_high) in [
-    (`"hours":8`, `"hours":`, "0", "-0.01", "1000000", "1000000.01"),
-    (`"accounts":3`, `"accounts":`, "0", "-1", "1000000", "1000001"),
-    (`["d"]`, `["d"],"travel":`, "[1]", "[0]", "[10000]", "[10001]"),
-    (`"solve"`, `"solve","max_trip":`, "0", "-1", "1000000000", "1000000001"),
-    (`"home":"a"`, `"home":"a","max_trip":`, "0", "-1", "1000000000", "1000000001"),
-    (`"solve"`, `"solve","seconds":`, "1", "0", "3600", "3601"),
-    (`"solve"`, `"solve","tolerance_percent":`, "0", "-0.01", "100", "100.01"),
+  for (path, lowest, too_low, highest, too_high) in [
+    ("districts/2/hours", "0", "-0.01", "1000000", "1000000.01"),
+    ("districts/2/accounts", "0", "-1", "1000000", "1000001"),
+    ("districts/2/travel", "[1]", "[0]", "[10000]", "[10001]"),
+    ("max_trip", "0", "-1", "1000000000", "1000000001"),
+    ("representatives/0/max_trip", "0", "-1", "1000000000", "1000000001"),
+    ("seconds", "1", "0", "3600", "3601"),
+    ("tolerance_percent", "0", "-0.01", "100", "100.01"),
   ] {
-    expect accepts(part, field + lowest) and accepts(part, field + highest)
-    expect not accepts(part, field + too_low) and not accepts(part, field + too_high)
+    expect accepts(path, lowest) and accepts(path, highest)
+    expect not accepts(path, too_low) and not accepts(path, too_high)
   }
 
-  expect accepts(`moved":5`, `moved":0`) and not accepts(`moved":5`, `moved":-1`)
+  expect accepts("max_accounts_moved", "0") and not accepts("max_accounts_moved", "-1")
 }
 
 // Returns why the line is refused, if it is.
@@ -68,18 +67,23 @@ fn named_range(message: Str) -> (Int, Int)? {
 }
 
 test "hours are refused, and not rounded, past two decimal places" {
-  expect accepts("10.5", "10.55") and not accepts("10.5", "10.555")
+  expect accepts("districts/1/hours", "10.55") and not accepts("districts/1/hours", "10.555")
 }
 
 test "an id has 1 to 64 bytes" {
-  expect accepts("ann", "x") and accepts("ann", "é".repeat(32))
-  expect not accepts("ann", "") and not accepts("ann", "é".repeat(32) + "x")
+  path = each("representatives/0/id", "districts/0/owner")
+  longest = "é".repeat(32)
+  expect accepts(path, `"x"`) and accepts(path, json.quote(longest))
+  expect not accepts(path, `""`) and not accepts(path, json.quote(longest + "x"))
 }
 
 test "a scenario's optional fields have their defaults" {
-  :solve(request) = parse(client.solve("q")) else panic("it's a solve")
+  line = `{"type":"solve","call":"q","max_accounts_moved":5,`
+    + `"representatives":[{"id":"ann","home":"a"}],`
+    + `"districts":[{"id":"a","neighbors":[],"hours":10,"owner":"ann"}]}`
+  :solve(request) = parse(line) else panic("it's a solve")
   expect request.tolerance_percent == 1 and request.seconds == 30 and request.seed == 0
-  expect request.districts[3].accounts == 1
+  expect request.districts[0].accounts == 1
 }
 
 test "a refusal names its call, even if another field isn't UTF-8" {

@@ -1,8 +1,8 @@
-import json
 import random
 import sim
 import ./client
 import ./manager { Manager, random_request }
+import ./samples
 
 pub fn break_search(edit session: Session, id: Id, owners: [Size]) {
   position = session.calls.find_where(open => open.call.id == id) else panic("that call is open")
@@ -14,7 +14,7 @@ fn gist(replies: [Reply]) -> List<Text> { client.gist(replies.map(reply => reply
 test "a pin that panics is refused, and leaves every call as it was" {
   sim.allow_panics(1)
   var session = Session.new()
-  for id in ["q", "r"] { _ = session.answer(client.solve(id)) }
+  for id in ["q", "r"] { _ = session.answer(client.solve(samples.row_of_four(id))) }
   break_search(edit session, "q", [])
 
   expect gist(session.answer(client.pin("q", "b"))) == ["q failed"]
@@ -43,15 +43,13 @@ type Step =
   | restore(call: Name, proposal: u8)
   | restart(call: Name, seed: u16)
 
-fn solve_line(manager: Manager) -> Text { json.encode(Request.solve(manager.request)) }
-
 // Two managers share a connection. Each call also runs alone on another, where it gets the same
 // requests and as many rounds, and has to give the same replies.
 fn run_two_calls(seed: Int, steps: [Step]) {
   var together = Session.new(), alone = [Session.new(), Session.new()]
   var managers = [Manager(random_request("q", seed)), Manager(random_request("r", seed + 1))]
   for at in 0..2 {
-    ask(edit together, edit alone[at], edit managers[at], solve_line(managers[at]))
+    ask(edit together, edit alone[at], edit managers[at], client.solve(managers[at].request))
   }
 
   for step in steps {
@@ -97,7 +95,7 @@ fn run_two_calls(seed: Int, steps: [Step]) {
         at = Int(name)
         ask(edit together, edit alone[at], edit managers[at], client.stop(name.name))
         managers[at] = Manager(random_request(name.name, new_seed))
-        ask(edit together, edit alone[at], edit managers[at], solve_line(managers[at]))
+        ask(edit together, edit alone[at], edit managers[at], client.solve(managers[at].request))
       }
     }
   }
@@ -149,9 +147,9 @@ test "restores mix with pins, limits and rounds of the search" {
 
 // Ann has six of eight in a row today, and the search has given d4 and d5 to Bo.
 fn owners_after_pin_with(waiting: [Text]) -> Text {
-  request = client.two_person_grid(8, 1, x => (10, 1, if x < 6 { "ann" } else { "bo" }))
+  request = samples.two_person_grid(8, 1, x => (10, 1, if x < 6 { "ann" } else { "bo" }))
   var session = Session.new(), lines = Deque<Line>()
-  _ = session.answer(client.line_for(request))
+  _ = session.answer(client.solve(request))
   while session.is_searching() { _ = session.search() }
   for line in waiting { lines.push_back(:whole(copy line.bytes)) }
   gist(session.answer(client.pin("q", "d4"), lines))[1]
@@ -167,14 +165,14 @@ test "only the pins that are waiting for the same call shape the proposal that a
 
 test "the calls that are still searching take turns" {
   var session = Session.new()
-  for id in ["q", "r", "s"] { _ = session.answer(client.solve(id)) }
+  for id in ["q", "r", "s"] { _ = session.answer(client.solve(samples.row_of_four(id))) }
   for id in ["q", "r", "s"] { expect gist(session.search()) == ["{id} #2 ab|cd"] }
 }
 
 // Everything that one call says, until it settles.
 fn replies_to(request: Solve) -> List<Reply> {
   var session = Session.new()
-  var replies = session.answer(json.encode(Request.solve(request)))
+  var replies = session.answer(client.solve(request))
   while session.is_searching() { replies.append(session.search()) }
   replies
 }
@@ -188,27 +186,27 @@ test "work moves between towns, across the land with no visits that lies between
   set_time_limit(120s)
   seed = each(0..10)
   (accounts_between, allowance, moved) = each((0, 1_000, 20), (0, 20, 20), (1, 1_000, 30))
-  towns = client.two_towns(accounts_between)
+  towns = samples.two_towns(accounts_between)
   last = last_proposal(Solve { ..towns, max_accounts_moved: allowance, seed })
   expect last.imbalance_hours == 0 and last.accounts_moved == moved
 }
 
-fn empty_road_with(terms: (Size, trips.TripLimit?)) -> Solve {
-  (allowance, anns_limit) = terms
-  var request = Solve { ..client.empty_road(), max_accounts_moved: allowance, seed: each(0..10) }
+fn empty_land_with(terms: (Size, trips.TripLimit?)) -> Solve {
+  (max_accounts_moved, anns_limit) = terms
+  var request = Solve { ..samples.row_with_empty_land(), max_accounts_moved, seed: each(0..10) }
   request.representatives[0].max_trip = anns_limit
   request
 }
 
 test "work moves along an empty road if the allowance and the limit just permit it" {
-  last = last_proposal(empty_road_with(each((1_000, none), (9, none), (1_000, 9))))
+  last = last_proposal(empty_land_with(each((1_000, none), (9, none), (1_000, 9))))
   expect last.imbalance_hours == 0
   expect last.moves.map(move => "{move.district} {move.to}")
     == List.filled_by(9, at => "d{at + 1} ann")
 }
 
 test "nothing moves along an empty road if the allowance or the limit falls short" {
-  last = last_proposal(empty_road_with(each((8, none), (1_000, 8))))
+  last = last_proposal(empty_land_with(each((8, none), (1_000, 8))))
   expect last.number == 1 and last.imbalance_hours == 10
 }
 

@@ -1,13 +1,15 @@
 import sim
 import server/scenarios
 import ./client { gist, pin, solve, stop }
+import ./protocol { Solve }
+import ./samples { row_of_four }
 import ./session { break_search }
 
 // Two open calls: "good" has a pin, and the search of "bad" has swapped the homes.
 fn session_with_a_bug() -> Session {
   var session = Session.new()
-  _ = session.answer(solve("bad").replace(`moved":5`, `moved":99`))
-  _ = session.answer(solve("good"))
+  _ = session.answer(solve(Solve { ..row_of_four("bad"), max_accounts_moved: 99 }))
+  _ = session.answer(solve(row_of_four("good")))
   _ = session.answer(pin("good", "b"))
   break_search(edit session, "bad", [1, 1, 1, 0])
   session
@@ -45,13 +47,13 @@ fn serve_one_connection() -> u8 {
 test "a slow line doesn't cost a connection with a call open its place on a full server"
     with scenarios {
   scenarios.run(serve_one_connection, () => {
-    _ = ask("slow", solve("q").replace(`"solve",`, `"solve","seconds":300,`))
+    _ = ask("slow", solve(Solve { ..row_of_four(), seconds: 300 }))
     for _ in 0..5 {
       expect client.exchange("slow", " ").is_empty()
       scenarios.wait(20s)
     }
 
-    refusal = scenarios.write_bytes("newcomer", solve("q") + "\n", 10s)
+    refusal = scenarios.write_bytes("newcomer", solve(row_of_four()) + "\n", 10s)
     expect refusal.bytes().starts_with(`{"type":"error","code":"busy",`)
     expect ask("slow", stop("q")) == ["q stopped"]
   })
@@ -62,7 +64,7 @@ fn ask(connection: Str, line: Str) -> List<Text> { gist(client.send(connection, 
 test "a search that suggests an invalid plan ends its own call, and no other" with scenarios {
   sim.allow_panics(1)
   scenarios.run(serve_with_a_bug, () => {
-    _ = ask("bystander", "\n" + solve("good") + "\n" + pin("good", "b"))
+    _ = ask("bystander", "\n" + solve(row_of_four("good")) + "\n" + pin("good", "b"))
     expect ask("victim", "bug") == ["bad failed", "good #2 ab|cd", "good settled"]
 
     for connection in ["victim", "bystander"] {
@@ -70,7 +72,7 @@ test "a search that suggests an invalid plan ends its own call, and no other" wi
       expect ask(connection, pin("good", "c"))
         == ["good pinned c ann #3", "good #3 abc|d", "good settled"]
       expect ask(connection, stop("bad")) == ["bad unknown_call"]
-      expect ask(connection, solve("bad")).has("bad #2 ab|cd")
+      expect ask(connection, solve(row_of_four("bad"))).has("bad #2 ab|cd")
     }
   })
 }
