@@ -1,0 +1,42 @@
+// Pins that are sent together.
+import random
+import server/scenarios
+import ../client { decoded, pin, send, solve }
+import ../main { with_server }
+import ../manager { Manager }
+import ../samples { two_person_grid }
+import ../scenario { Id }
+
+// Ann has 3 columns today, and the search gives her 8. The pins give her from 1 to 15.
+test "pins sent at once, in any order, need only a few proposals if one plan keeps them all" (
+  seed: u16,
+) with scenarios {
+  var rng = random.new(seed)
+  columns = if rng.chance(0.3) { 3 } else { 1 + rng.below(15) }
+  var pins =
+    List<(Id, Id)>.filled_by(64, at => ("d{at}", if at % 16 < columns { "ann" } else { "bo" }))
+  rng.shuffle(edit pins)
+  var requests = pins.map(((district, person)) => pin("q", district, person))
+  strays = ["", pin("q", "nowhere"), pin("other", "d1"), pin("q", "d32", "bo")]
+  for stray in strays { requests.insert(rng.below(requests.size), stray) }
+
+  with_server(() => {
+    request = two_person_grid(16, 4, x => (10, 1, if x < 3 { "ann" } else { "bo" }))
+    var manager = Manager(request)
+    manager.read(send("a", solve(request)).map(line => decoded(line)))
+    replies = send("a", requests.join("\n")).map(line => decoded(line))
+    manager.read(replies.filter(reply => reply is not :error(_)))
+
+    answers = replies.filter(reply => reply is :pinned(_) | :error(_))
+    expect answers.size == requests.size
+    for at, answer in answers {
+      if answer is :pinned(ack) {
+        expect requests[at] == pin("q", ack.district, ack.representative)
+      } else {
+        expect strays.has(requests[at])
+      }
+    }
+
+    expect replies.count(reply => reply is :proposal(_)) <= 3
+  })
+}
