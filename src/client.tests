@@ -39,6 +39,11 @@ pub fn with_field(line: Str, path: Str, value: Str) -> Text {
   request.json()
 }
 
+// The line that refuses a request of call q.
+pub fn refusal(code: Str, message: Str) -> Text {
+  `{"type":"error","call":"q","code":"` + code + `","message":"` + message + `"}`
+}
+
 pub fn decoded(line: Str) -> Reply {
   json.try_decode<Reply>(line) else panic("not a reply: {line}")
 }

@@ -15,6 +15,22 @@ pub fn row_of_four(call: Id = "q") -> Solve {
   Solve { call, districts, representatives: ann_and_bo("a", "d"), max_accounts_moved: 5 }
 }
 
+// Ann has a to f, and Bo has g and h. They're even once she gives him e and f.
+pub fn row_of_eight(ann: Id = "ann") -> Solve {
+  districts = row(List.filled_by(8, at => (10, 1, if at < 6 { ann } else { "bo" })))
+  representatives: List<RepresentativeInput> = [lives_in(ann, "a"), lives_in("bo", "h")]
+  Solve { call: "q", districts, representatives, max_accounts_moved: 9 }
+}
+
+// Bo has only d, between Ann's a to c and Cy's e to g. They're even once he has c and e too.
+pub fn row_with_three_people() -> Solve {
+  hours: List<VisitHours> = [10, 20, 10, 10, 10, 20, 10]
+  owners: List<Id> = ["ann", "ann", "ann", "bo", "cy", "cy", "cy"]
+  districts = row(List.filled_by(7, at => (hours[at], 1, owners[at])))
+  representatives = ann_and_bo("a", "d") + [lives_in("cy", "g")]
+  Solve { call: "q", districts, representatives, max_accounts_moved: 9 }
+}
+
 // Ann has a to d, and Bo has e. The borders take 10, 20, 30 and 40, from her end to his.
 pub fn row_with_travel() -> Solve {
   var districts =
@@ -41,6 +57,25 @@ pub fn ring_with_shortcut(a_to_d: GivenTravel = 30) -> Solve {
     DistrictInput { id: "e", neighbors: [], hours: 10, owner: "bo" },
   ]
   Solve { call: "q", districts, representatives: ann_and_bo("a", "e"), max_accounts_moved: 5 }
+}
+
+// Ann has three ways from her home to Bo's. Giving him d makes them even, and so does giving him
+// b and c, which have as many accounts.
+pub fn three_bridges() -> Solve {
+  districts: List<DistrictInput> = [
+    DistrictInput { id: "a", neighbors: [], hours: 20, owner: "ann" },
+    DistrictInput { id: "b", neighbors: ["a", "z"], hours: 5, owner: "ann" },
+    DistrictInput { id: "c", neighbors: ["a", "z"], hours: 5, owner: "ann" },
+    DistrictInput { id: "d", neighbors: ["a", "z"], hours: 10, accounts: 2, owner: "ann" },
+    DistrictInput { id: "z", neighbors: [], hours: 20, owner: "bo" },
+  ]
+  Solve { call: "q", districts, representatives: ann_and_bo("a", "z"), max_accounts_moved: 9 }
+}
+
+pub fn one_district() -> Solve {
+  home = DistrictInput { id: "a", neighbors: [], hours: 7.25, owner: "ann" }
+  ann = lives_in("ann", "a")
+  Solve { call: "q", districts: [home], representatives: [ann], max_accounts_moved: 0 }
 }
 
 // Ann has 300 hours and Bo has 700, and the border runs through the land between their towns.
@@ -82,8 +117,7 @@ fn row(described: [(VisitHours, Accounts, Id)]) -> List<DistrictInput> {
 fn letter(at: Int) -> Id { "{Char('a' + u8(at))}" }
 
 fn ann_and_bo(anns_home: Id, bos_home: Id) -> List<RepresentativeInput> {
-  [
-    RepresentativeInput { id: "ann", home: anns_home },
-    RepresentativeInput { id: "bo", home: bos_home },
-  ]
+  [lives_in("ann", anns_home), lives_in("bo", bos_home)]
 }
+
+fn lives_in(id: Id, home: Id) -> RepresentativeInput { RepresentativeInput { id, home } }

@@ -2,7 +2,9 @@ import random
 import sim
 import ./client
 import ./manager { Manager, random_request }
+import ./proposal { Territory }
 import ./samples
+import ./travel { GivenTravel }
 
 pub fn break_search(edit session: Session, id: Id, owners: [Size]) {
   position = session.calls.find_where(open => open.call.id == id) else panic("that call is open")
@@ -189,6 +191,31 @@ test "work moves between towns, across the land with no visits that lies between
   towns = samples.two_towns(accounts_between)
   last = last_proposal(Solve { ..towns, max_accounts_moved: allowance, seed })
   expect last.imbalance_hours == 0 and last.accounts_moved == moved
+}
+
+fn proposals_without_trips(request: Solve) -> List<Proposal> {
+  replies_to(request).filter_map(reply => {
+    :proposal(shown) = reply else return none
+    territories =
+      shown.territories.map(each => Territory { ..each, longest_trip: 0, farthest: "-" })
+    Proposal { ..shown, territories }
+  })
+}
+
+test "with no limit, travel changes the trips that are shown, and not the plans" {
+  untimed = Solve { ..samples.two_towns(1), seed: each(0..3) }
+  var timed = copy untimed
+  for at, edit district in timed.districts {
+    district.travel = district.neighbors.map(_ => GivenTravel(1 + at % 7))
+  }
+
+  expect proposals_without_trips(timed) == proposals_without_trips(untimed)
+  expect last_proposal(timed) != last_proposal(untimed)
+}
+
+test "of plans that are as even and move as many accounts, the one with fewer moves wins" {
+  last = last_proposal(Solve { ..samples.three_bridges(), seed: each(0..10) })
+  expect last.imbalance_hours == 0 and last.moves.map(move => move.district) == ["d"]
 }
 
 fn empty_land_with(terms: (Size, trips.TripLimit?)) -> Solve {

@@ -1,11 +1,29 @@
 // Pins that are sent together.
 import random
 import server/scenarios
-import ../client { decoded, pin, send, solve }
+import ../client { decoded, gist, limit, pin, send, solve }
 import ../main { with_server }
 import ../manager { Manager }
-import ../samples { two_person_grid }
+import ../samples { row_of_eight, two_person_grid }
 import ../scenario { Id }
+
+// Sends these all at once, to a new call whose search has given Ann's e and f to Bo.
+fn proposals_for(connection: Str, requests: [Text]) -> List<Text> {
+  _ = send(connection, solve(row_of_eight()))
+  gist(send(connection, requests.join("\n"))).filter(line => line.starts_with("q #"))
+}
+
+test "one proposal serves the pins behind it, but not behind a batch's first or past a limit"
+    with scenarios {
+  with_server(() => {
+    (a, e, f) = (pin("q", "a"), pin("q", "e"), pin("q", "f"))
+    expect proposals_for("together", [a, e, f]) == ["q #3 abcdef|gh"]
+
+    one_for_each: List<Text> = ["q #3 abcde|fgh", "q #4 abcdef|gh"]
+    expect proposals_for("past a limit", [a, e, limit("q", "bo", 9), f]) == one_for_each
+    expect proposals_for("first", [e, f]) == one_for_each
+  })
+}
 
 // Ann has 3 columns today, and the search gives her 8. The pins give her from 1 to 15.
 test "pins sent at once, in any order, need only a few proposals if one plan keeps them all" (

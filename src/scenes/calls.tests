@@ -1,9 +1,9 @@
 // A call from its start to its end, alone and beside others.
-import server/scenarios { wait }
-import ../client { exchange, gist, receive, send, solve, stop }
+import server/scenarios { wait, write_bytes }
+import ../client { exchange, gist, plans, receive, send, solve, stop }
 import ../main { with_server }
 import ../protocol { Solve }
-import ../samples { row_of_four }
+import ../samples { one_district, row_of_four }
 
 test "a call begins with today's territories, improves them, and can be stopped" with scenarios {
   with_server(() => {
@@ -22,6 +22,18 @@ test "a call begins with today's territories, improves them, and can be stopped"
     ]
     expect send("a", stop("q")) == [`{"type":"done","call":"q","reason":"stopped","proposals":2}`]
     expect gist(send("a", stop("q"))) == ["q unknown_call"]
+  })
+}
+
+test "the smallest scenario runs its course" with scenarios {
+  with_server(() => {
+    lines = send("a", solve(Solve { ..one_district(), max_trip: 0, seconds: 1 })) + receive("a")
+    expect gist(lines) == ["q started", "q #1 a", "q settled", "q time_up"]
+    expect plans(lines) == ["a 0 to a, at 0.00"]
+    expect lines[1].contains(`"moves":[]`) and lines[1].contains(`"hours":7.25`)
+
+    reply = write_bytes("a", "\n", 1s)
+    expect reply.bytes().starts_with(`{"type":"error","code":"bad_request",`) and reply.is_closed()
   })
 }
 

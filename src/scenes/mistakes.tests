@@ -2,7 +2,7 @@
 import server/scenarios { write_bytes }
 import ../client { gist, limit, pin, restore, send, solve, stop, with_field }
 import ../main { with_server }
-import ../samples { row_of_four, row_with_empty_land, row_with_travel }
+import ../samples { row_of_eight, row_of_four, row_with_empty_land, row_with_travel }
 
 test "a mistake in a call is explained, and the connection carries on" with scenarios {
   with_server(() => {
@@ -17,6 +17,16 @@ test "a mistake in a call is explained, and the connection carries on" with scen
     expect send("a", solve(misspelled)) == [
       `{"type":"error","call":"q","code":"bad_scenario","message":"district c has an unknown neighbor, z"}`,
     ]
+  })
+}
+
+test "an id may have a space, but not a tab" with scenarios {
+  with_server(() => {
+    expect gist(send("a", solve(row_of_eight(ann: "ann lee")))).last_items(2)
+      == ["q #2 abcd|efgh", "q settled"]
+    expect gist(send("a", `{"type":"pin","call":"q","district":"a\tb"}`)) == ["q bad_request"]
+    expect gist(send("a", `{"type":"stop","call":"q\tr"}`)) == ["- bad_request"]
+    expect gist(send("a", stop("q"))) == ["q stopped"]
   })
 }
 

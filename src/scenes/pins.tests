@@ -1,10 +1,10 @@
 // Pins that are sent one at a time.
 import tasks
 import server/scenarios { wait }
-import ../client { gist, pin, plans, receive, send, solve }
+import ../client { gist, limit, pin, plans, receive, refusal, send, solve }
 import ../main { with_server }
 import ../protocol { Solve }
-import ../samples { row_of_four, row_with_empty_land }
+import ../samples { row_of_eight, row_of_four, row_with_empty_land }
 import ../scenario { Id }
 
 test "a pin during a search takes a district back to today's owner" with scenarios {
@@ -52,6 +52,32 @@ test "a pin that can't be honored is refused, and leaves the proposal standing" 
     _ = send("a", solve(row_of_four("r")) + "\n" + pin("r", "c"))
     expect gist(send("a", pin("r", "b", "bo"))) == ["r no_plan"]
     expect gist(send("a", pin("r", "b"))) == ["r pinned b ann #3"]
+  })
+}
+
+test "a pin or a limit that's refused is told why" with scenarios {
+  with_server(() => {
+    _ = send("a", solve(Solve { ..row_of_eight(), max_accounts_moved: 2 }))
+    expect gist(send("a", pin("q", "d", "ann"))) == ["q pinned d ann #2"]
+    for (request, code, message) in [
+      (pin("q", "z"), "bad_pin", "unknown district z"),
+      (pin("q", "b", "zed"), "bad_pin", "unknown representative zed"),
+      (pin("q", "a", "bo"), "bad_pin", "can't pin a: it's someone else's home"),
+      (pin("q", "d", "bo"), "bad_pin", "can't pin d: it's pinned to someone else"),
+      (
+        pin("q", "c", "bo"),
+        "no_plan",
+        "can't pin c: no plan was found that keeps the other pins, the limits and the allowance",
+      ),
+      (limit("q", "zed", 1), "bad_limit", "unknown representative zed"),
+      (
+        limit("q", "ann", 2),
+        "no_plan",
+        "can't limit ann to 2: no plan was found that also keeps the other limits, the pins and the allowance",
+      ),
+    ] {
+      expect send("a", request) == [refusal(code, message)]
+    }
   })
 }
 

@@ -1,13 +1,12 @@
 // Going back to an earlier proposal.
 import server/scenarios { wait }
-import ../client { gist, limit, pin, plans, receive, restore, send, solve, stop }
+import ../client { gist, limit, pin, plans, receive, refusal, restore, send, solve, stop }
 import ../main { with_server }
 import ../protocol { Solve }
-import ../samples { row_of_four, row_of_three }
+import ../samples { row_of_eight, row_of_four, row_of_three, row_with_three_people }
 
 fn bad_restore(number: Int, reason: Str) -> Text {
-  `{"type":"error","call":"q","code":"bad_restore","message":`
-    + "\"can't restore proposal {number}: {reason}\"}"
+  refusal("bad_restore", "can't restore proposal {number}: {reason}")
 }
 
 test "a restored proposal is the same but for its number, and the search rests" with scenarios {
@@ -94,6 +93,28 @@ test "a restore never costs a pin or a limit" with scenarios {
     expect gist(send("a", pin("q", "b"))) == ["q pinned b ann #3"]
     expect gist(send("a", restore("q", 1))) == ["q restored #1 as #3", "q settled"]
     expect send("a", restore("q", 2)) == [bad_restore(2, "it breaks the pin on district b")]
+  })
+}
+
+test "a refused restore names the first listed pin that it breaks, and not the first made"
+    with scenarios {
+  with_server(() => {
+    expect gist(send("a", solve(row_of_eight()))).last_items(2) == ["q #2 abcd|efgh", "q settled"]
+    expect gist(send("a", pin("q", "f", "bo"))) == ["q pinned f bo #2"]
+    expect gist(send("a", pin("q", "e", "bo"))) == ["q pinned e bo #2"]
+    expect send("a", restore("q", 1)) == [bad_restore(1, "it breaks the pin on district e")]
+  })
+}
+
+test "a refused restore names the first listed person whose limit it breaks" with scenarios {
+  with_server(() => {
+    expect plans(send("a", solve(row_with_three_people()))).last()
+      == "ab 1 to b, cde 1 to c, fg 1 to f, at 0.00"
+    _ = send("a", limit("q", "cy", 1))
+    _ = send("a", limit("q", "ann", 1))
+    expect send("a", restore("q", 1)) == [bad_restore(1, "it gives ann a trip over their limit")]
+    _ = send("a", limit("q", "ann", 2))
+    expect send("a", restore("q", 1)) == [bad_restore(1, "it gives cy a trip over their limit")]
   })
 }
 
