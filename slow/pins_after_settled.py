@@ -4,14 +4,15 @@ import sys
 from pathlib import Path
 
 sys.path.insert(0, str(Path(__file__).parent.parent / "test"))
-from largest import Call, make_blocks, run_tests
-from pins import pin_all
+from support.client import Call
+from support.maps import block_scenario, first_half_as_it_is
+from support.runner import run_tests
 
 
 def test_holding_half_the_map_still_after_the_search_has_settled():
-    call = Call(make_blocks(250, 200, 10_000), seconds=3_600)
+    call = Call(block_scenario(250, 200, 10_000), seconds=3_600)
     call.read_until("settled")
-    pin_all(call, [(d["id"], d["owner"]) for d in call.scenario["districts"][:25_000]])
+    call.pin_all(first_half_as_it_is(call.scenario))
     call.stop()
 
 

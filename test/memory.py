@@ -4,33 +4,15 @@ import json
 import time
 from concurrent.futures import ThreadPoolExecutor
 
-from largest import Call, encode, grid, make_scenario, run_tests
-
-
-def with_memory(limit):
-    def mark(test):
-        test.memory = limit
-        return test
-
-    return mark
-
-
-def open_resting_call(client, lines, name, scenario):
-    """Returns the error's code, if the call is refused."""
-    client.sendall(encode("solve", name, seconds=600, **scenario))
-    while (reply := json.loads(lines.readline()))["type"] not in ("started", "error"):
-        pass
-    if reply["type"] == "error":
-        return reply["code"]
-    client.sendall(encode("restore", name, proposal=1))
-    while json.loads(lines.readline())["type"] != "restored":
-        pass
+from support.client import Call, encode, open_resting_call
+from support.maps import grid, random_scenario
+from support.runner import run_tests, with_memory
 
 
 @with_memory("256M")
 def test_request_too_large_for_memory_spares_other_calls():
-    call = Call(make_scenario(grid(5, 5), 2, 0.1))
-    huge = make_scenario(grid(5, 5), 2, 0.1)
+    call = Call(random_scenario(grid(5, 5), 2, 0.1))
+    huge = random_scenario(grid(5, 5), 2, 0.1)
     huge["districts"][0]["neighbors"] = ["x"] * 4_000_000
     call.socket.sendall(encode("solve", "huge", **huge))
     refusal = call.read_until("error")
@@ -40,9 +22,9 @@ def test_request_too_large_for_memory_spares_other_calls():
 
 @with_memory("256M")
 def test_searches_that_outgrow_memory_spare_a_small_call():
-    call = Call(make_scenario(grid(5, 5), 2, 0.1))
+    call = Call(random_scenario(grid(5, 5), 2, 0.1))
     call.read_until("settled")
-    scenario = make_scenario(grid(250, 200), 1000, 0.1, id_size=64)
+    scenario = random_scenario(grid(250, 200), 1000, 0.1, id_size=64)
     growing = {f"large{number}" for number in range(9)}
     requests = b"".join(encode("solve", name, seconds=600, **scenario) for name in growing)
     full_grown = set()
@@ -63,8 +45,8 @@ def test_searches_that_outgrow_memory_spare_a_small_call():
 
 @with_memory("384M")
 def test_lines_that_there_is_no_room_for_spare_open_calls():
-    calls = [Call(make_scenario(grid(5, 5), 2, 0.1)) for _ in range(12)]
-    ballast = make_scenario(grid(100, 100), 1, 0)
+    calls = [Call(random_scenario(grid(5, 5), 2, 0.1)) for _ in range(12)]
+    ballast = random_scenario(grid(100, 100), 1, 0)
     for call in calls:
         call.read_until("settled")
         for number in range(4):

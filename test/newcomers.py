@@ -6,13 +6,14 @@ from concurrent.futures import ThreadPoolExecutor
 from contextlib import ExitStack, contextmanager
 from itertools import count, repeat
 
-from largest import connect, encode, make_blocks, make_drawn_scenario, run_tests, with_travel
-from memory import open_resting_call, with_memory
+from support.client import connect, encode, open_resting_call
+from support.maps import block_scenario, exact_scenario, with_travel
+from support.runner import run_tests, with_memory
 
 
 @contextmanager
 def large_call_that_goes_on_searching():
-    scenario = make_blocks(250, 200, 10_000)
+    scenario = block_scenario(250, 200, 10_000)
     kinds = []
     with connect() as client, client.makefile("rb") as lines, ThreadPoolExecutor(1) as pool:
 
@@ -45,7 +46,7 @@ def open_calls_until_refused(connections, scenario):
 @with_memory("512M")
 def test_newcomers_are_refused_before_a_large_call_ends():
     with ExitStack() as connections, large_call_that_goes_on_searching():
-        assert open_calls_until_refused(connections, make_blocks(100, 100, 0)) > 16
+        assert open_calls_until_refused(connections, block_scenario(100, 100, 0)) > 16
         time.sleep(10)
 
 
@@ -53,13 +54,13 @@ def test_newcomers_are_refused_before_a_large_call_ends():
 def test_no_size_or_crowd_of_newcomers_ends_a_large_call():
     borders = [(at, hub) for at in range(20, 50_000) for hub in range(20)]
     scenarios = [
-        with_travel(make_drawn_scenario(borders, [0] * 50_000, [0], 0), 10_000),
-        make_blocks(250, 200, 0),
-        make_blocks(75, 60, 0),
+        with_travel(exact_scenario(borders, [0] * 50_000, [0], 0), 10_000),
+        block_scenario(250, 200, 0),
+        block_scenario(75, 60, 0),
     ]
     with ExitStack() as connections, large_call_that_goes_on_searching():
         with ThreadPoolExecutor(4) as pool:
-            crowd = [make_blocks(100, 100, 0)] * 4
+            crowd = [block_scenario(100, 100, 0)] * 4
             assert sum(pool.map(open_calls_until_refused, repeat(connections), crowd)) > 16
         for scenario in scenarios:
             open_calls_until_refused(connections, scenario)
