@@ -107,13 +107,29 @@ pub fn Session.answer(edit self, line: [u8], waiting: Deque<Line> = Deque()) -> 
     }
   }
 
-  @carry_out(read_request(line), waiting) catch Refusal(refusal) { [:error(refusal)] }
+  @carry_out(@read_request(line), waiting) catch Refusal(refusal) { [:error(refusal)] }
 }
 
 // Parsing takes several times a line's size in memory, and finding just its call takes far less.
-fn read_request(line: [u8]) -> Request {
-  contain(() => protocol.parse(line))
-    else fail fault(contain(() => protocol.named_call(line)) else none)
+fn Session.read_request(self, line: [u8]) -> Request {
+  has_room_for_line = config.has_memory_for_growth(room_kept_from_newcomers + line.size)
+  contain(() => {
+    request = protocol.parse(line)
+
+    // Copying a scenario out of `contain` takes as much memory again, which a full server may lack.
+    // So one whose call is sure not to fit gets its refusal here, and not from `solve`.
+    if not has_room_for_line and request is :solve(solve) and least_call_size(solve) >= line.size {
+      @check_can_open(solve.call)
+      fail Refusal { call: solve.call, code: :busy, message: "the server is short of memory" }
+    }
+
+    request
+  }) else fail fault(contain(() => protocol.named_call(line)) else none)
+}
+
+// The bytes that a call is sure to hold. A real one holds about twice as many.
+fn least_call_size(request: Solve) -> Int {
+  request.districts.sum(district => 150 + 10 * Set.of(district.neighbors).size)
 }
 
 fn Session.carry_out(edit self, request: Request, waiting: Deque<Line>) -> List<Reply> {
@@ -145,13 +161,7 @@ fn Session.solve(edit self, request: Solve) -> List<Reply> {
   }
 
   id = request.call
-  if @calls.any(open => open.call.id == id) {
-    fail Refusal { call: id, code: :call_in_use, message: "that call is still open" }
-  }
-
-  if @calls.size >= max_open_calls {
-    fail Refusal { call: id, code: :busy, message: "{max_open_calls} calls are already open" }
-  }
+  @check_can_open(id)
 
   // Other connections may take the room while this call starts, so look again once it has.
   check_room_for_newcomer(id)
@@ -164,6 +174,16 @@ fn Session.solve(edit self, request: Solve) -> List<Reply> {
   })
 
   replies
+}
+
+fn Session.check_can_open(self, id: Id) {
+  if @calls.any(open => open.call.id == id) {
+    fail Refusal { call: id, code: :call_in_use, message: "that call is still open" }
+  }
+
+  if @calls.size >= max_open_calls {
+    fail Refusal { call: id, code: :busy, message: "{max_open_calls} calls are already open" }
+  }
 }
 
 fn check_room_for_newcomer(id: Id) {

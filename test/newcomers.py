@@ -43,6 +43,17 @@ def open_calls_until_refused(connections, scenario):
             return number
 
 
+def densest_scenario():
+    borders = [(at, hub) for at in range(20, 50_000) for hub in range(20)]
+    return with_travel(exact_scenario(borders, [0] * 50_000, [0], 0), 10_000)
+
+
+@with_memory("180M")
+def test_densest_newcomer_is_told_busy_with_room_for_only_one_copy_of_it():
+    with ExitStack() as connections:
+        assert open_calls_until_refused(connections, densest_scenario()) == 0
+
+
 @with_memory("512M")
 def test_newcomers_are_refused_before_a_large_call_ends():
     with ExitStack() as connections, large_call_that_goes_on_searching():
@@ -52,12 +63,7 @@ def test_newcomers_are_refused_before_a_large_call_ends():
 
 @with_memory("512M")
 def test_no_size_or_crowd_of_newcomers_ends_a_large_call():
-    borders = [(at, hub) for at in range(20, 50_000) for hub in range(20)]
-    scenarios = [
-        with_travel(exact_scenario(borders, [0] * 50_000, [0], 0), 10_000),
-        block_scenario(250, 200, 0),
-        block_scenario(75, 60, 0),
-    ]
+    scenarios = [densest_scenario(), block_scenario(250, 200, 0), block_scenario(75, 60, 0)]
     with ExitStack() as connections, large_call_that_goes_on_searching():
         with ThreadPoolExecutor(4) as pool:
             crowd = [block_scenario(100, 100, 0)] * 4
