@@ -6,7 +6,7 @@ import ./scenario { Id, Scenario }
 import ./search { Search }
 import ./trips { TripLimit, keeps_limits }
 
-const max_earlier_plans = 32
+const max_remembered_plans = 32
 
 pub type Call {
   pub readonly id: Id,
@@ -14,14 +14,17 @@ pub type Call {
   pub readonly pins: List<Size?>,         // who each district is pinned to
   pub readonly limits: List<TripLimit?>,  // each representative's
   pub readonly latest: Frozen<Plan>,
-  pub readonly earlier: List<Frozen<Plan>> = [],  // the first proposal, and the most recent
   pub readonly proposal_count: Int = 1,
-  pub readonly replaced: ProofOnly<List<Frozen<Plan>>> = proof_only([]),  // all before the latest
+
+  // Of the proposals before the latest, the code keeps the first and the most recent. Only the
+  // claims see them all.
+  pub readonly remembered: List<Frozen<Plan>> = [],
+  pub readonly history: ProofOnly<List<Frozen<Plan>>> = proof_only([]),
   search: Search,
 }
   claim @latest.value.is_valid(@scenario.value) and honors(@pins, @latest.owners)
   claim keeps_limits(@scenario.value, @limits, @latest.owners)
-  claim every past in @earlier { past.value.is_valid(@scenario.value) }
+  claim every past in @remembered { past.value.is_valid(@scenario.value) }
   claim every method { @id == old @id and identical(@scenario, old @scenario) }
   // A pin is never dropped or changed.
   claim every method {
@@ -29,19 +32,18 @@ pub type Call {
       and every at, pin in old @pins { pin is none or @pins[at] == pin }
   }
   // Each change of plan is a new proposal, with the next number.
-  claim @proposal_count == @replaced.size + 1
+  claim @proposal_count == @history.size + 1
   claim every method {
-    @replaced == old @replaced and @latest == old @latest
-      or @replaced == old @replaced + [old @latest]
+    @history == old @history and @latest == old @latest or @history == old @history + [old @latest]
   }
   // It remembers its first proposal and the 31 before the latest.
-  claim @earlier.size == min(@replaced.size, 32)
-  claim every at, past in @earlier {
-    past == @replaced[if at == 0 { 0 } else { @replaced.size - @earlier.size + at }]
+  claim @remembered.size == min(@history.size, 32)
+  claim every at, past in @remembered {
+    past == @history[if at == 0 { 0 } else { @history.size - @remembered.size + at }]
   }
   // If today's territories obey the rules and the starting limits, they're proposal 1.
   claim if obeys_rules_today(@scenario.value, @scenario.value.starting_limits()) {
-    (@replaced.first() else @latest).value.is_todays(@scenario.value)
+    (@history.first() else @latest).value.is_todays(@scenario.value)
   }
 
 // Who each district is about to be pinned to, unless that's refused.
@@ -111,10 +113,9 @@ pub fn Call.pin(
 
   // A manager can always hold on to something that a remembered proposal shows.
   claim if (old @latest).owners[district] == person { succeeds }
-  claim every at, past in old @replaced {
-    is_remembered = at == 0 or at >= (old @replaced).size - 31
-    if is_remembered and honors(old @pins, past.owners) and past.owners[district] == person {
-      if keeps_limits(@scenario.value, @limits, past.owners) { succeeds }
+  claim every at, past in old @history {
+    if honors(old @pins, past.owners) and keeps_limits(@scenario.value, @limits, past.owners) {
+      if (old self).remembers(at + 1) and past.owners[district] == person { succeeds }
     }
   }
 
@@ -123,11 +124,7 @@ pub fn Call.pin(
     if person == @scenario.districts[district].owner { succeeds }
   }
 
-  spec forgotten = @replaced.size - @earlier.size
-  prove every at, past in @replaced {
-    if at == 0 { past == @earlier[0] } else if at > forgotten { past == @earlier[at - forgotten] }
-  }
-
+  proof holds_what_it_remembers(self)
   if @latest.owners[district] == person {
     @pins[district] = person
     @search.respect_pin(district, person)
@@ -165,10 +162,9 @@ pub fn Call.limit(edit self, person: Size, max_trip: TripLimit) {
     == (succeeds and @proposal_count == old @proposal_count)
 
   // A manager can always have a limit that a remembered proposal keeps.
-  claim every at, past in old @replaced {
-    is_remembered = at == 0 or at >= (old @replaced).size - 31
-    if is_remembered and honors(@pins, past.owners) {
-      if keeps_limits(@scenario.value, asked, past.owners) { succeeds }
+  claim every at, past in old @history {
+    if honors(@pins, past.owners) and keeps_limits(@scenario.value, asked, past.owners) {
+      if (old self).remembers(at + 1) { succeeds }
     }
   }
 
@@ -177,11 +173,7 @@ pub fn Call.limit(edit self, person: Size, max_trip: TripLimit) {
     succeeds
   }
 
-  spec forgotten = @replaced.size - @earlier.size
-  prove every at, past in @replaced {
-    if at == 0 { past == @earlier[0] } else if at > forgotten { past == @earlier[at - forgotten] }
-  }
-
+  proof holds_what_it_remembers(self)
   var limits = @limits
   limits[person] = max_trip
   proof trips.farthest_decide(@scenario.value, limits, @latest.owners, @latest.farthest)
@@ -227,14 +219,30 @@ fn Call.recall(self, number: Int) -> Frozen<Plan> {
   age = @proposal_count - number
   if age < 0 { fail RestoreError.not_yet_made }
   if age == 0 { return @latest }
-  if number == 1 { return @earlier[0] }
-  if age >= @earlier.size { fail RestoreError.forgotten }
-  @earlier[@earlier.size - age]
+  if number == 1 { return @remembered[0] }
+  if age >= @remembered.size { fail RestoreError.forgotten }
+  @remembered[@remembered.size - age]
+}
+
+// Whether a proposal is the first, the latest or one of the 31 before that. The number is the one
+// that README.md promises, so that the claims don't follow a change to `max_remembered_plans`.
+pub spec fn Call.remembers(self, number: Int) -> Bool {
+  number == 1 or number >= @proposal_count - 31
+}
+
+// The claims go by `history`, and the code looks in `remembered`.
+proof fn holds_what_it_remembers(call: Call) {
+  spec forgotten = call.history.size - call.remembered.size
+  claim every at, past in call.history {
+    if call.remembers(at + 1) {
+      past == call.remembered[if at == 0 { 0 } else { at - forgotten }]
+    }
+  }
 }
 
 // The plan of any proposal so far, remembered or not.
 pub spec fn Call.plan_of(self, number: Int) -> Frozen<Plan>? {
-  if number == @proposal_count { @latest } else { @replaced.get(number - 1) }
+  if number == @proposal_count { @latest } else { @history.get(number - 1) }
 }
 
 // Whether each proposal that `before` had made still has its number.
@@ -244,7 +252,7 @@ pub spec fn Call.keeps_history(self, before: Call) -> Bool {
 
 pub spec fn Call.can_restore(self, number: Int) -> Bool {
   @plan_of(number) is some(chosen)
-    and (number == 1 or number >= @proposal_count - 31)
+    and @remembers(number)
     and honors(@pins, chosen.owners)
     and keeps_limits(@scenario.value, @limits, chosen.owners)
 }
@@ -279,14 +287,9 @@ pub spec fn Call.latest_gives(self, district: Id, representative: Id) -> Bool {
 
 // Returns the best plan to be had at once that keeps these pins and limits.
 fn Call.plan_for(self, pins: [Size?], limits: [TripLimit?]) -> Frozen<Plan>? {
-  claim if result is some(found) {
-    found.value.is_valid(@scenario.value)
-      and honors(pins, found.owners)
-      and keeps_limits(@scenario.value, limits, found.owners)
-  }
-
+  claim if result is some(found) { can_propose(@scenario.value, pins, limits, found.value) }
   claim if result is none {
-    every past in @earlier {
+    every past in @remembered {
       not (honors(pins, past.owners) and keeps_limits(@scenario.value, limits, past.owners))
     }
   }
@@ -307,8 +310,8 @@ fn Call.plan_ahead(
   waiting: WaitingPins,
   take best: Frozen<Plan>,
 ) -> Frozen<Plan> {
-  proved require @can_propose(best.value, pins)
-  claim @can_propose(result.value, pins)
+  proved require can_propose(@scenario.value, pins, @limits, best.value)
+  claim can_propose(@scenario.value, pins, @limits, result.value)
 
   if waiting.all((district, person) => best.owners[district] == person) { return best }
 
@@ -327,10 +330,10 @@ fn Call.plan_ahead(
   chosen else panic("`best` is a candidate")
 }
 
-spec fn Call.can_propose(self, next: Plan, pins: [Size?]) -> Bool {
-  next.is_valid(@scenario.value)
+spec fn can_propose(scenario: Scenario, pins: [Size?], limits: [TripLimit?], next: Plan) -> Bool {
+  next.is_valid(scenario)
     and honors(pins, next.owners)
-    and keeps_limits(@scenario.value, @limits, next.owners)
+    and keeps_limits(scenario, limits, next.owners)
 }
 
 // The remembered plans that keep these pins and limits, and each of `starts` that can be mended to.
@@ -340,14 +343,14 @@ fn Call.candidates(
   limits: [TripLimit?],
   starts: [List<Size>],
 ) -> List<Frozen<Plan>> {
-  prove every past in @earlier {
+  prove every past in @remembered {
     keeps_limits(@scenario.value, limits, past.owners) == trips.are_allowed(limits, past.farthest)
   } by {
     trips.farthest_decide(@scenario.value, limits, past.owners, past.farthest)
   }
 
   var candidates =
-    @earlier.filter(past => plan.keeps_pins(pins, past.owners) and past.value.is_within(limits))
+    @remembered.filter(past => plan.keeps_pins(pins, past.owners) and past.value.is_within(limits))
   for owners in starts {
     if mended_plan(@scenario.value, pins, limits, owners) is some(mended) {
       candidates.push(Frozen.of(mended))
@@ -364,12 +367,7 @@ fn mended_plan(
   limits: [TripLimit?],
   take owners: List<Size>,
 ) -> Plan? {
-  claim if result is some(found) {
-    found.is_valid(scenario)
-      and honors(pins, found.owners)
-      and keeps_limits(scenario, limits, found.owners)
-  }
-
+  claim if result is some(found) { can_propose(scenario, pins, limits, found) }
   claim if obeys_rules(scenario, owners) and honors(pins, owners) {
     if keeps_limits(scenario, limits, owners) { result is some(found) and found.owners == owners }
   }
@@ -379,12 +377,11 @@ fn mended_plan(
 }
 
 fn Call.propose(edit self, take next: Frozen<Plan>) {
-  proved require next.value.is_valid(@scenario.value) and honors(@pins, next.owners)
-  proved require keeps_limits(@scenario.value, @limits, next.owners)
+  proved require can_propose(@scenario.value, @pins, @limits, next.value)
 
-  if @earlier.size == max_earlier_plans { @earlier.remove(1) }
-  @replaced = proof_only(@replaced + [@latest])
-  @earlier.push(replace(edit @latest, next))
+  if @remembered.size == max_remembered_plans { @remembered.remove(1) }
+  @history = proof_only(@history + [@latest])
+  @remembered.push(replace(edit @latest, next))
   @proposal_count += 1
 }
 

@@ -122,7 +122,7 @@ test "a call remembers its first proposal and the 31 before the latest" {
   for district in 1..=40 { call.pin(district, 0) }
 
   expect call.proposal_count == 41
-  remembered = call.earlier.map(past => past.owners.count(owner => owner == 0))
+  remembered = call.remembered.map(past => past.owners.count(owner => owner == 0))
   expect remembered == [1] + List.filled_by(31, at => 10 + at)
 }
 
