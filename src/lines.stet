@@ -1,8 +1,8 @@
 // Receives a connection's lines. The listener ends a connection as `busy` if it wants the room that
 // an unfinished line is taking. So while a call is open, such a line is kept here instead.
-import runtime
 import tasks
 import server/listener
+import ./memory
 
 pub const max_line_size = 16 << 20
 const max_unfinished_size = max_line_size + "\r".size
@@ -92,7 +92,7 @@ fn LineReader.take_in(edit self, edit connection: listener.Connection) {
 fn Unfinished.add(edit self, bytes: [u8]) {
   if bytes.size > max_unfinished_size - @size { fail listener.EndReason.too_long }
   if @size <= short_line_size < @size + bytes.size {
-    if has_room_for_a_long_line() {
+    if memory.has_room_for_line(max_unfinished_size) {
       @kept.reserve_exact(max_unfinished_size - @size)
     } else {
       @is_dropped = true
@@ -101,14 +101,6 @@ fn Unfinished.add(edit self, bytes: [u8]) {
 
   @size += bytes.size
   if not @is_dropped { @kept.extend(bytes) }
-}
-
-// The runtime stops a task whose growth nears three quarters of memory. What's in use is only
-// sampled, so this leaves room for two more such lines.
-fn has_room_for_a_long_line() -> Bool {
-  limit = runtime.read(:memory_limit) else return true
-  used = runtime.read(:memory) else return true
-  used + 3 * max_unfinished_size <= limit / 4 * 3
 }
 
 // Returns whether any came by the deadline.

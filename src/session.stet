@@ -2,32 +2,23 @@
 // at a time, so replies go out in the order that things happened.
 part session_terms
 
-import cores
-import tasks
 import server/config
-import server/listener
-import ./call { Call, PinError, RestoreError, WaitingPins }
+import ./call { Call, WaitingPins }
+import ./containment { contain }
 import ./lines { Line }
+import ./memory
 import ./plan { obeys_rules_today }
 import ./proposal { Proposal, gives_each_district_to_its_owner }
 import ./protocol {
-  CallName, Code, Done, Ending, Limit, Limited, Pin, Pinned, Refusal, Reply, Request, Restore,
-  Restored, Solve,
+  CallName, Done, Ending, Limit, Limited, Pin, Pinned, Refusal, Reply, Request, Restore, Restored,
+  Solve,
 }
+import ./refusals
 import ./scenario { Id, InvalidScenario, Scenario }
 import ./trips
 import ./valid_input { is_valid_today, is_within_limits_today }
 
 const max_open_calls = 16
-const max_cpu_per_turn = 20s  // several times what the hardest pin takes
-
-// The bytes that it takes to send a proposal, for each district. Running out of memory there would
-// end the connection, so a call searches only while there's this much to spare.
-const sending_room_per_district = 1_000
-
-// A call of the largest size needs a third of this to search. The rest is for the plans that it
-// comes to remember, and for parsing the largest request so that it can be refused.
-const room_kept_from_newcomers = 150_000_000
 
 // Reading this many bytes of waiting pins takes about as long as mending a plan for them.
 const read_ahead_per_district = 100
@@ -112,24 +103,19 @@ pub fn Session.answer(edit self, line: [u8], waiting: Deque<Line> = Deque()) -> 
 
 // Parsing takes several times a line's size in memory, and finding just its call takes far less.
 fn Session.read_request(self, line: [u8]) -> Request {
-  has_room_for_line = config.has_memory_for_growth(room_kept_from_newcomers + line.size)
+  has_room = memory.has_room_for_newcomer(line.size)
   contain(() => {
     request = protocol.parse(line)
 
     // Copying a scenario out of `contain` takes as much memory again, which a full server may lack.
     // So one whose call is sure not to fit gets its refusal here, and not from `solve`.
-    if not has_room_for_line and request is :solve(solve) and least_call_size(solve) >= line.size {
+    if not has_room and request is :solve(solve) and memory.least_call_size(solve) >= line.size {
       @check_can_open(solve.call)
-      fail Refusal { call: solve.call, code: :busy, message: "the server is short of memory" }
+      fail refusals.short_of_memory(solve.call)
     }
 
     request
-  }) else fail fault(contain(() => protocol.named_call(line)) else none)
-}
-
-// The bytes that a call is sure to hold. A real one holds about twice as many.
-fn least_call_size(request: Solve) -> Int {
-  request.districts.sum(district => 150 + 10 * Set.of(district.neighbors).size)
+  }) else fail refusals.fault(contain(() => protocol.named_call(line)) else none)
 }
 
 fn Session.carry_out(edit self, request: Request, waiting: Deque<Line>) -> List<Reply> {
@@ -177,19 +163,12 @@ fn Session.solve(edit self, request: Solve) -> List<Reply> {
 }
 
 fn Session.check_can_open(self, id: Id) {
-  if @calls.any(open => open.call.id == id) {
-    fail Refusal { call: id, code: :call_in_use, message: "that call is still open" }
-  }
-
-  if @calls.size >= max_open_calls {
-    fail Refusal { call: id, code: :busy, message: "{max_open_calls} calls are already open" }
-  }
+  if @calls.any(open => open.call.id == id) { fail refusals.call_in_use(id) }
+  if @calls.size >= max_open_calls { fail refusals.too_many_calls(id, max_open_calls) }
 }
 
 fn check_room_for_newcomer(id: Id) {
-  if not config.has_memory_for_growth(room_kept_from_newcomers) {
-    fail Refusal { call: id, code: :busy, message: "the server is short of memory" }
-  }
+  if not memory.has_room_for_newcomer() { fail refusals.short_of_memory(id) }
 }
 
 // These claims spare the proof of `solve` from looking inside `contain`.
@@ -197,7 +176,7 @@ fn start_contained(request: Solve) -> Call {
   claim if succeeds { is_start_of(result, request) }
   claim if needs_no_mending(request) and fails Refusal(refusal) { refusal.code is :failed }
 
-  contain(() => start_call(request)) else fail fault(request.call)
+  contain(() => start_call(request)) else fail refusals.fault(request.call)
 }
 
 fn start_call(request: Solve) -> Call {
@@ -208,30 +187,15 @@ fn start_call(request: Solve) -> Call {
     request.districts, request.representatives, request.max_accounts_moved,
     request.tolerance_percent, request.max_trip,
   ) catch InvalidScenario { reason } {
-    fail Refusal { call: request.call, code: :bad_scenario, message: reason }
+    fail refusals.bad_scenario(request.call, reason)
   }
 
   proof valid_input.stays_valid(
     scenario, request.districts, request.representatives, request.max_trip,
   )
   frozen = Frozen.of(scenario)
-  Call.start(request.call, frozen, request.seed) else fail Refusal {
-    call: request.call,
-    code: :no_plan,
-    message: explain_no_start(frozen.value),
-  }
-}
-
-fn explain_no_start(scenario: Scenario) -> Text {
-  limits = scenario.starting_limits()
-  overrun = trips.worst_overrun(scenario, limits, scenario.todays_owners()) else {
-    return "no way was found to connect today's territories to their homes within the allowance"
-      + if trips.is_anyone_limited(limits) { " and the limits" } else { "" }
-  }
-
-  id = scenario.districts[overrun.district].id
-  "the trip to district {id} is {overrun.trip}, over the limit of {overrun.limit}, "
-    + "and no way was found to mend today's territories within the allowance"
+  Call.start(request.call, frozen, request.seed)
+    else fail refusals.cannot_start(request.call, frozen.value)
 }
 
 fn Session.pin(edit self, request: Pin, waiting: Deque<Line>) -> List<Reply> {
@@ -256,12 +220,11 @@ fn Session.pin(edit self, request: Pin, waiting: Deque<Line>) -> List<Reply> {
   call = contain(() => {
     var after = before
     after.pin(district, person, () => waiting_pins(before, waiting)) catch e {
-      (code, message) = explain(e)
-      fail Refusal { call: request.call, code, message: "can't pin {request.district}: {message}" }
+      fail refusals.cannot_pin(request, e)
     }
 
     after
-  }) else fail fault(request.call)
+  }) else fail refusals.fault(request.call)
 
   var replies: List<Reply> = [
     :pinned(Pinned {
@@ -278,11 +241,10 @@ fn Session.pin(edit self, request: Pin, waiting: Deque<Line>) -> List<Reply> {
 
 // Returns the positions of a pin's district and representative.
 fn look_up(scenario: Scenario, pin: Pin) -> (Size, Size) {
-  district = scenario.district_positions.get(pin.district)
-    else fail Refusal { call: pin.call, code: :bad_pin, message: "unknown district {pin.district}" }
+  district = scenario.district_positions.get(pin.district) else fail refusals.unknown_district(pin)
   id = pin.representative else return (district, scenario.districts[district].owner)
   person = scenario.representative_positions.get(id)
-    else fail Refusal { call: pin.call, code: :bad_pin, message: "unknown representative {id}" }
+    else fail refusals.unknown_representative(pin.call, :bad_pin, id)
   (district, person)
 }
 
@@ -304,12 +266,6 @@ fn waiting_pins(call: Call, waiting: Deque<Line>) -> WaitingPins {
   pins
 }
 
-table explain(error: PinError) -> (Code, Str) {
-  :pinned_to_another => (:bad_pin, "it's pinned to someone else")
-  :home_of_another   => (:bad_pin, "it's someone else's home")
-  :no_plan           => (:no_plan, "no plan was found that keeps the other pins, the limits and the allowance")
-}
-
 fn Session.limit(edit self, request: Limit) -> List<Reply> {
   claim if fails { identical(self, old self) }
   claim if succeeds {
@@ -329,13 +285,10 @@ fn Session.limit(edit self, request: Limit) -> List<Reply> {
   position = @position(request.call)
   before = @calls[position].call
   id = request.representative
-  person = before.scenario.representative_positions.get(id) else fail Refusal {
-    call: request.call,
-    code: :bad_limit,
-    message: "unknown representative {id}",
-  }
+  person = before.scenario.representative_positions.get(id)
+    else fail refusals.unknown_representative(request.call, :bad_limit, id)
 
-  call = contain(() => with_limit(before, person, request)) else fail fault(request.call)
+  call = contain(() => with_limit(before, person, request)) else fail refusals.fault(request.call)
 
   var replies: List<Reply> = [
     :limited(Limited {
@@ -359,15 +312,7 @@ fn with_limit(before: Call, person: Size, request: Limit) -> Call {
   }
 
   var after = before
-  after.limit(person, request.max_trip) catch _ {
-    fail Refusal {
-      call: request.call,
-      code: :no_plan,
-      message: "can't limit {request.representative} to {request.max_trip}: "
-        + "no plan was found that also keeps the other limits, the pins and the allowance",
-    }
-  }
-
+  after.limit(person, request.max_trip) catch _ { fail refusals.cannot_limit(request) }
   proof trips.farthest_decide(
     before.scenario.value, after.limits, before.latest.owners, before.latest.farthest,
   )
@@ -392,7 +337,7 @@ fn Session.restore(edit self, request: Restore) -> List<Reply> {
 
   position = @position(request.call)
   before = @calls[position].call
-  call = contain(() => with_restored(before, request)) else fail fault(request.call)
+  call = contain(() => with_restored(before, request)) else fail refusals.fault(request.call)
 
   var replies: List<Reply> = [
     :restored(Restored { call: call.id, from: request.proposal, proposal: call.proposal_count }),
@@ -407,24 +352,8 @@ fn Session.restore(edit self, request: Restore) -> List<Reply> {
 
 fn with_restored(before: Call, request: Restore) -> Call {
   var after = before
-  after.restore(request.proposal) catch e {
-    fail Refusal {
-      call: request.call,
-      code: :bad_restore,
-      message: "can't restore proposal {request.proposal}: {explain_no_restore(e)}",
-    }
-  }
-
+  after.restore(request.proposal) catch e { fail refusals.cannot_restore(request, e) }
   after
-}
-
-fn explain_no_restore(error: RestoreError) -> Text {
-  match error {
-    :not_yet_made => "it hasn't been made yet"
-    :forgotten => "it's no longer remembered"
-    :breaks_pin(district) => "it breaks the pin on district {district}"
-    :breaks_limit(representative) => "it gives {representative} a trip over their limit"
-  }
 }
 
 // Gives the next call a round of its search.
@@ -452,8 +381,7 @@ pub fn Session.search(edit self) -> List<Reply> {
 
   position = @calls.find_where(open => not open.call.is_settled()) else return []
   before = @calls[position].call
-  sending_room = sending_room_per_district * before.scenario.districts.size
-  if not config.has_memory_for_growth(sending_room) { return [@end(position, :failed)] }
+  if not memory.has_room_for_round(before.scenario.value) { return [@end(position, :failed)] }
   call = after_a_round(before) else return [@end(position, :failed)]
 
   var replies = List<Reply>()
@@ -526,25 +454,5 @@ fn Session.end(edit self, position: Size, reason: Ending) -> Reply {
 }
 
 fn Session.position(self, id: Id) -> Size {
-  @calls.find_where(open => open.call.id == id)
-    else fail Refusal { call: id, code: :unknown_call, message: "that call isn't open" }
-}
-
-fn fault(call: Id?) -> Refusal {
-  Refusal { call, code: :failed, message: "the server failed on this request" }
-}
-
-// Runs long work on a helper thread, so that it doesn't hold up other connections. It returns none
-// if that panics or goes over a limit, which would otherwise end the connection and all its calls.
-fn contain<R: Copy + Owned, E: Copy>(
-  work: pure fn() -> R fails E,
-  max_cpu: Duration = max_cpu_per_turn,
-) -> R? {
-  tasks.isolated(limits: tasks.Limits { cpu: :total(max_cpu) }, () => {
-    // A connection has no deadline, so only a shutdown cancels its work.
-    cores.compute(work) else fail listener.EndReason.draining
-  }) catch tasks.StopReport(report) {
-    if report.reason is :canceled | :shutdown { fail listener.EndReason.draining }
-    none
-  }
+  @calls.find_where(open => open.call.id == id) else fail refusals.unknown_call(id)
 }

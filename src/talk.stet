@@ -6,6 +6,7 @@ import tasks
 import server/listener
 import ./lines { LineReader, max_line_size }
 import ./protocol { Refusal, Reply }
+import ./refusals
 import ./scenario { Id }
 import ./session { Session }
 import ./writer { Writer, keeps_promises, turn_keeps_promises }
@@ -71,7 +72,7 @@ fn converse(edit connection: listener.Connection, edit session: Session) {
       spec before_request = session
       replies: List<Reply> = match line {
         :whole(bytes) => session.answer(bytes, reader.waiting)
-        :dropped => [:error(Refusal { code: :busy, message: "the server is short of memory" })]
+        :dropped => [:error(refusals.short_of_memory(none))]
       }
 
       // A pin is held by the time that it's acknowledged.
