@@ -1,4 +1,5 @@
 // One scenario in progress. Every proposal comes from `latest`, which always obeys the rules.
+import ./batch { Backlog, WaitingPins }
 import ./plan { Plan, honors, obeys_rules, obeys_rules_today }
 import ./proposal { Proposal }
 import ./repair
@@ -46,9 +47,6 @@ pub type Call {
     (@history.first() else @latest).value.is_todays(@scenario.value)
   }
 
-// Who each district is about to be pinned to, unless that's refused.
-pub type WaitingPins = Map<Size, Size>
-
 pub type PinError = pinned_to_another | home_of_another | no_plan
 pub data NoPlan {}
 
@@ -94,13 +92,8 @@ pub fn Call.advance(edit self) {
 
 // Pins a district for the rest of the call. If the latest proposal gives it to someone else, this
 // makes a new one, so a pin is only accepted with a plan in hand that honors it.
-// Only then does it ask for the pins that are `waiting`, so that one proposal can serve them all.
-pub fn Call.pin(
-  edit self,
-  district: Size,
-  person: Size,
-  waiting: fn() -> WaitingPins = none_waiting,
-) {
+// Only then does it look through the `backlog`, so that one proposal can serve a whole batch.
+pub fn Call.pin(edit self, district: Size, person: Size, backlog: Backlog = Backlog()) {
   require district < @pins.size
   claim if succeeds { @pins == (old @pins).with_item_at(district, person) }
   claim @limits == old @limits
@@ -139,14 +132,12 @@ pub fn Call.pin(
   var pins = @pins
   pins[district] = person
   best = @plan_for(pins, @limits) else fail PinError.no_plan
-  replacement = @plan_ahead(pins, waiting(), best)
+  replacement = @plan_for_batch(pins, backlog.pins_for(@id, @scenario.value), best)
   @propose(replacement)
   prove honors(pins, @latest.owners)
   @pins = pins
   @search.start_over()
 }
-
-pub fn none_waiting() -> WaitingPins { Map() }
 
 // Replaces a person's limit. If the latest proposal breaks the new one, this makes another, so a
 // limit is only accepted with a plan in hand that keeps it.
@@ -304,7 +295,7 @@ fn Call.plan_for(self, pins: [Size?], limits: [TripLimit?]) -> Frozen<Plan>? {
 
 // Returns a plan that keeps these pins and the limits, as `best` does, and breaks the fewest
 // waiting pins. Those are only a hint, which mending may undo, since some may yet be refused.
-fn Call.plan_ahead(
+fn Call.plan_for_batch(
   self,
   pins: [Size?],
   waiting: WaitingPins,

@@ -7,17 +7,11 @@ import ./memory
 pub const max_line_size = 16 << 20
 const max_unfinished_size = max_line_size + "\r".size
 const short_line_size = 1 << 20  // past which a line is given room to be the longest
-const max_read_ahead_size = 2 << 20
-const max_waiting_lines = 50_000
 const never_woken = tasks.Notify.new()
 
 pub type Line = whole(List<u8>) | dropped  // for lack of memory
 
-pub type LineReader {
-  pub readonly waiting: Deque<Line> = Deque(),  // those that have been read ahead
-  ending: listener.EndReason? = none,           // what came after them, if not more lines
-  unfinished: Unfinished? = none,
-}
+pub type LineReader { unfinished: Unfinished? = none }
 
 pub fn LineReader.new() -> LineReader { LineReader {} }
 
@@ -28,45 +22,22 @@ type Unfinished {
   grew_at: MonotonicTime,
 }
 
-// Returns none if no whole line has arrived by the deadline. There's one just while a call is open,
-// and without it the listener's idle timeout applies.
-pub fn LineReader.read(
+// Returns none if no whole line has arrived by the deadline, and keeps the part that has.
+pub fn LineReader.read_by(
   edit self,
   edit connection: listener.Connection,
-  deadline: MonotonicTime?,
+  deadline: MonotonicTime,
 ) -> Line? {
-  if @waiting.pop_front() is some(line) { return line }
-  if @ending.take() is some(reason) { fail reason }
-  @receive(edit connection, deadline)
-}
-
-// If no line is waiting, takes in those that have arrived.
-pub fn LineReader.read_ahead(edit self, edit connection: listener.Connection) {
-  if not @waiting.is_empty() or @ending is not none { return }
-
-  var size = 0
-  while size < max_read_ahead_size and @waiting.size < max_waiting_lines {
-    received = @receive(edit connection, Clock.monotonic()) catch reason {
-      @ending = reason
-      return
-    }
-
-    line = received else return
-    if line is :whole(bytes) { size += bytes.size }
-    @waiting.push_back(line)
-  }
-}
-
-fn LineReader.receive(
-  edit self,
-  edit connection: listener.Connection,
-  deadline: MonotonicTime?,
-) -> Line? {
-  while deadline is some(until) and not connection.buffered().has('\n') {
+  while not connection.buffered().has('\n') {
     if connection.buffered_size() > 0 { @take_in(edit connection) }
-    if not @wait_for_input(edit connection, until) { return none }
+    if not @wait_for_input(edit connection, deadline) { return none }
   }
 
+  @read(edit connection)
+}
+
+// Leaves any waiting to the listener, which may end the connection as `idle` or `busy`.
+pub fn LineReader.read(edit self, edit connection: listener.Connection) -> Line {
   rest = connection.read_line(max_line_size)
   start = @unfinished.take() else return :whole(rest)
   if start.is_dropped { return :dropped }

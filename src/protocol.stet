@@ -2,7 +2,8 @@
 // is, and whose "call" says which of the connection's scenarios it's about.
 import json { Json }
 import ./proposal { Proposal }
-import ./scenario { DistrictInput, Id, Percent, RepresentativeInput }
+import ./refusals
+import ./scenario { DistrictInput, Id, Percent, RepresentativeInput, Scenario }
 import ./trips { TripLimit }
 
 pub type Request = solve(Solve) | pin(Pin) | limit(Limit) | restore(Restore) | stop(CallName)
@@ -33,6 +34,15 @@ pub data Solve {
 
 // With no representative, the district is pinned to today's owner.
 pub data Pin { call: Id, district: Id, representative: Id? = none }
+
+// Returns the positions of its district and representative.
+pub fn Pin.look_up(self, scenario: Scenario) -> (Size, Size) {
+  district = scenario.district_positions.get(@district) else fail refusals.unknown_district(self)
+  id = @representative else return (district, scenario.districts[district].owner)
+  person = scenario.representative_positions.get(id)
+    else fail refusals.unknown_representative(@call, :bad_pin, id)
+  (district, person)
+}
 
 pub data Limit { call: Id, representative: Id, max_trip: TripLimit }
 

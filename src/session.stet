@@ -3,9 +3,9 @@
 part session_terms
 
 import server/config
-import ./call { Call, WaitingPins }
+import ./batch { Backlog }
+import ./call { Call }
 import ./containment { contain }
-import ./lines { Line }
 import ./memory
 import ./plan { obeys_rules_today }
 import ./proposal { Proposal, gives_each_district_to_its_owner }
@@ -20,9 +20,6 @@ import ./valid_input { is_valid_today, is_within_limits_today }
 
 const max_open_calls = 16
 
-// Reading this many bytes of waiting pins takes about as long as mending a plan for them.
-const read_ahead_per_district = 100
-
 data OpenCall { call: Call, deadline: MonotonicTime }
 
 pub type Session { calls: List<OpenCall> = [] }  // in the order of their turns to search
@@ -32,8 +29,8 @@ pub type Session { calls: List<OpenCall> = [] }  // in the order of their turns 
 
 pub fn Session.new() -> Session { Session {} }
 
-// `waiting` is what has arrived after the line.
-pub fn Session.answer(edit self, line: [u8], waiting: Deque<Line> = Deque()) -> List<Reply> {
+// `backlog` is what has arrived after the line.
+pub fn Session.answer(edit self, line: [u8], backlog: Backlog = Backlog()) -> List<Reply> {
   claim if succeeds {
     @stands_behind(result) and @keeps_pins(old self, result) and @keeps_limits(old self, result)
   }
@@ -98,7 +95,7 @@ pub fn Session.answer(edit self, line: [u8], waiting: Deque<Line> = Deque()) -> 
     }
   }
 
-  @carry_out(@read_request(line), waiting) catch Refusal(refusal) { [:error(refusal)] }
+  @carry_out(@read_request(line), backlog) catch Refusal(refusal) { [:error(refusal)] }
 }
 
 // Parsing takes several times a line's size in memory, and finding just its call takes far less.
@@ -118,10 +115,10 @@ fn Session.read_request(self, line: [u8]) -> Request {
   }) else fail refusals.fault(contain(() => protocol.named_call(line)) else none)
 }
 
-fn Session.carry_out(edit self, request: Request, waiting: Deque<Line>) -> List<Reply> {
+fn Session.carry_out(edit self, request: Request, backlog: Backlog) -> List<Reply> {
   match request {
     :solve(solve) => @solve(solve)
-    :pin(pin) => @pin(pin, waiting)
+    :pin(pin) => @pin(pin, backlog)
     :limit(limit) => @limit(limit)
     :restore(restore) => @restore(restore)
     :stop(stop) => [@end(@position(stop.call), :stopped)]
@@ -198,7 +195,7 @@ fn start_call(request: Solve) -> Call {
     else fail refusals.cannot_start(request.call, frozen.value)
 }
 
-fn Session.pin(edit self, request: Pin, waiting: Deque<Line>) -> List<Reply> {
+fn Session.pin(edit self, request: Pin, backlog: Backlog) -> List<Reply> {
   claim if fails { identical(self, old self) }
   claim if succeeds {
     @keeps_others(old self, request.call) and @keeps_terms(old self) and @stands_behind(result)
@@ -216,12 +213,10 @@ fn Session.pin(edit self, request: Pin, waiting: Deque<Line>) -> List<Reply> {
 
   position = @position(request.call)
   before = @calls[position].call
-  (district, person) = look_up(before.scenario.value, request)
+  (district, person) = request.look_up(before.scenario.value)
   call = contain(() => {
     var after = before
-    after.pin(district, person, () => waiting_pins(before, waiting)) catch e {
-      fail refusals.cannot_pin(request, e)
-    }
+    after.pin(district, person, backlog) catch e { fail refusals.cannot_pin(request, e) }
 
     after
   }) else fail refusals.fault(request.call)
@@ -237,33 +232,6 @@ fn Session.pin(edit self, request: Pin, waiting: Deque<Line>) -> List<Reply> {
   if call.proposal_count > before.proposal_count { replies.push(:proposal(call.proposal())) }
   @calls[position].call = call
   replies
-}
-
-// Returns the positions of a pin's district and representative.
-fn look_up(scenario: Scenario, pin: Pin) -> (Size, Size) {
-  district = scenario.district_positions.get(pin.district) else fail refusals.unknown_district(pin)
-  id = pin.representative else return (district, scenario.districts[district].owner)
-  person = scenario.representative_positions.get(id)
-    else fail refusals.unknown_representative(pin.call, :bad_pin, id)
-  (district, person)
-}
-
-// Reads ahead to the call's next request that isn't a pin.
-fn waiting_pins(call: Call, waiting: Deque<Line>) -> WaitingPins {
-  scenario = call.scenario.value
-  var pins = WaitingPins(), bytes_left = read_ahead_per_district * scenario.districts.size
-  for each in waiting {
-    :whole(line) = each else continue
-    bytes_left -= line.size + "\n".size
-    if bytes_left < 0 { break }
-    request = protocol.parse(line) catch _ { continue }
-    if request.call_name() != call.id { continue }
-    :pin(pin) = request else break
-    (district, person) = look_up(scenario, pin) catch _ { continue }
-    if not pins.has(district) { pins[district] = person }
-  }
-
-  pins
 }
 
 fn Session.limit(edit self, request: Limit) -> List<Reply> {

@@ -135,24 +135,6 @@ test "restores mix with pins, limits and rounds of the search" {
   run_two_calls(seed, steps)
 }
 
-// Ann has six of eight in a row today, and the search has given d4 and d5 to Bo.
-fn owners_after_pin_with(waiting: [Text]) -> Text {
-  request = samples.two_person_grid(8, 1, x => (10, 1, if x < 6 { "ann" } else { "bo" }))
-  var session = Session.new(), lines = Deque<Line>()
-  _ = session.answer(client.solve(request))
-  while session.is_searching() { _ = session.search() }
-  for line in waiting { lines.push_back(:whole(copy line.bytes)) }
-  gist(session.answer(client.pin("q", "d4"), lines))[1]
-}
-
-test "only the pins that are waiting for the same call shape the proposal that a pin forces" {
-  expect owners_after_pin_with([client.pin("q", "d5")]) == "q #3 d0d1d2d3d4d5|d6d7"
-  alone = "q #3 d0d1d2d3d4|d5d6d7"
-  expect owners_after_pin_with([]) == alone
-  expect owners_after_pin_with([client.pin("r", "d5")]) == alone
-  expect owners_after_pin_with([client.stop("q"), client.pin("q", "d5")]) == alone
-}
-
 test "the calls that are still searching take turns" {
   var session = Session.new()
   for id in ["q", "r", "s"] { _ = session.answer(client.solve(samples.row_of_four(id))) }

@@ -4,7 +4,8 @@
 import net
 import tasks
 import server/listener
-import ./lines { LineReader, max_line_size }
+import ./batch { Backlog, pause_while_lines_wait }
+import ./lines { Line, LineReader, max_line_size }
 import ./protocol { Refusal, Reply }
 import ./refusals
 import ./scenario { Id }
@@ -12,9 +13,6 @@ import ./session { Session }
 import ./writer { Writer, keeps_promises, turn_keeps_promises }
 
 const pause_between_rounds = 5ms  // in which requests are answered
-
-// A round moves districts that are about to be pinned, which another proposal then has to undo.
-const pause_while_pins_wait = 1s
 
 pub const options: listener.Options = listener.Options {
   shutdown_timeout: 4s,
@@ -44,11 +42,12 @@ fn converse(edit connection: listener.Connection, edit session: Session) {
 
   var writer = Writer.new()
   var reader = LineReader.new()
+  var backlog = Backlog.new()
   var round_ended_at = Clock.monotonic() - pause_between_rounds
   loop {
     invariant keeps_promises(session, writer.sent)
 
-    if session.is_searching() and Clock.monotonic() >= round_ended_at + pause(reader) {
+    if session.is_searching() and Clock.monotonic() >= round_ended_at + pause(backlog) {
       spec before_round = session
       found = session.search()
 
@@ -59,9 +58,9 @@ fn converse(edit connection: listener.Connection, edit session: Session) {
     }
 
     connection.mark_idle()
-    next_round_at = round_ended_at + pause(reader)
-    deadline = if session.is_searching() { next_round_at } else { session.next_deadline() }
-    received = reader.read(edit connection, deadline)
+    next_round_at = round_ended_at + pause(backlog)
+    received =
+      backlog.take_line() else receive(edit reader, edit connection, session, next_round_at)
     spec before_expiry = session
     ended = session.expire()
 
@@ -71,7 +70,7 @@ fn converse(edit connection: listener.Connection, edit session: Session) {
     if received is some(line) {
       spec before_request = session
       replies: List<Reply> = match line {
-        :whole(bytes) => session.answer(bytes, reader.waiting)
+        :whole(bytes) => session.answer(bytes, backlog)
         :dropped => [:error(refusals.short_of_memory(none))]
       }
 
@@ -79,8 +78,8 @@ fn converse(edit connection: listener.Connection, edit session: Session) {
       proof turn_keeps_promises(writer.sent, before_request, session, replies)
       writer.send(edit connection, replies)
 
-      // Pins often come by the thousand.
-      if replies is [:pinned(_), ..] { reader.read_ahead(edit connection) }
+      // A pin may be the start of a batch.
+      if replies is [:pinned(_), ..] { backlog.gather(edit reader, edit connection) }
 
       // A client whose line names no call may be speaking some other protocol.
       names_no_call = replies is [:error(refusal)] and refusal.call is none
@@ -89,8 +88,20 @@ fn converse(edit connection: listener.Connection, edit session: Session) {
   }
 }
 
-fn pause(reader: LineReader) -> Duration {
-  if reader.waiting.is_empty() { pause_between_rounds } else { pause_while_pins_wait }
+// Waits for a line, and returns none if a call needs a round or runs out of time first.
+fn receive(
+  edit reader: LineReader,
+  edit connection: listener.Connection,
+  session: Session,
+  next_round_at: MonotonicTime,
+) -> Line? {
+  if not session.has_open_call() { return reader.read(edit connection) }
+  if session.is_searching() { return reader.read_by(edit connection, next_round_at) }
+  reader.read_by(edit connection, session.next_deadline() else panic("a call is open"))
+}
+
+fn pause(backlog: Backlog) -> Duration {
+  if backlog.has_lines() { pause_while_lines_wait } else { pause_between_rounds }
 }
 
 pub fn send_goodbye(socket: net.Conn, reason: listener.EndReason) {
