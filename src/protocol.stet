@@ -46,6 +46,12 @@ pub fn Pin.look_up(self, scenario: Scenario) -> (Size, Size) {
 
 pub data Limit { call: Id, representative: Id, max_trip: TripLimit }
 
+// Returns the position of its representative.
+pub fn Limit.look_up(self, scenario: Scenario) -> Size {
+  scenario.representative_positions.get(@representative)
+    else fail refusals.unknown_representative(@call, :bad_limit, @representative)
+}
+
 pub type ProposalNumber = Int where 1 <= it <= 1_000_000_000
 pub data Restore { call: Id, proposal: ProposalNumber }
 

@@ -214,24 +214,18 @@ fn Session.pin(edit self, request: Pin, backlog: Backlog) -> List<Reply> {
   position = @position(request.call)
   before = @calls[position].call
   (district, person) = request.look_up(before.scenario.value)
-  call = contain(() => {
-    var after = before
-    after.pin(district, person, backlog) catch e { fail refusals.cannot_pin(request, e) }
-
-    after
+  after = changed(before, call => {
+    call.pin(district, person, backlog) catch e { fail refusals.cannot_pin(request, e) }
   }) else fail refusals.fault(request.call)
 
-  var replies: List<Reply> = [
-    :pinned(Pinned {
-      call: call.id,
-      district: request.district,
-      representative: call.scenario.representatives[person].id,
-      proposal: call.proposal_count,
-    }),
-  ]
-  if call.proposal_count > before.proposal_count { replies.push(:proposal(call.proposal())) }
-  @calls[position].call = call
-  replies
+  pinned = Pinned {
+    call: after.id,
+    district: request.district,
+    representative: after.scenario.representatives[person].id,
+    proposal: after.proposal_count,
+  }
+
+  [Reply.pinned(pinned)] + @commit(position, after)
 }
 
 fn Session.limit(edit self, request: Limit) -> List<Reply> {
@@ -252,39 +246,22 @@ fn Session.limit(edit self, request: Limit) -> List<Reply> {
 
   position = @position(request.call)
   before = @calls[position].call
-  id = request.representative
-  person = before.scenario.representative_positions.get(id)
-    else fail refusals.unknown_representative(request.call, :bad_limit, id)
+  person = request.look_up(before.scenario.value)
+  after = changed(before, call => {
+    call.limit(person, request.max_trip) catch _ { fail refusals.cannot_limit(request) }
+  }) else fail refusals.fault(request.call)
 
-  call = contain(() => with_limit(before, person, request)) else fail refusals.fault(request.call)
-
-  var replies: List<Reply> = [
-    :limited(Limited {
-      call: call.id,
-      representative: id,
-      max_trip: request.max_trip,
-      proposal: call.proposal_count,
-    }),
-  ]
-  if call.proposal_count > before.proposal_count { replies.push(:proposal(call.proposal())) }
-  @calls[position].call = call
-  proof has_no_new_pins(self, old self)
-  proof has_no_new_pins(old self, self)
-  replies
-}
-
-fn with_limit(before: Call, person: Size, request: Limit) -> Call {
-  claim if succeeds {
-    is_forced = before.latest.farthest[person].trip > request.max_trip
-    result.proposal_count == before.proposal_count + if is_forced { 1 } else { 0 }
-  }
-
-  var after = before
-  after.limit(person, request.max_trip) catch _ { fail refusals.cannot_limit(request) }
   proof trips.farthest_decide(
     before.scenario.value, after.limits, before.latest.owners, before.latest.farthest,
   )
-  after
+  limited = Limited {
+    call: after.id,
+    representative: request.representative,
+    max_trip: request.max_trip,
+    proposal: after.proposal_count,
+  }
+
+  [Reply.limited(limited)] + @commit(position, after)
 }
 
 fn Session.restore(edit self, request: Restore) -> List<Reply> {
@@ -305,23 +282,34 @@ fn Session.restore(edit self, request: Restore) -> List<Reply> {
 
   position = @position(request.call)
   before = @calls[position].call
-  call = contain(() => with_restored(before, request)) else fail refusals.fault(request.call)
+  after = changed(before, call => {
+    call.restore(request.proposal) catch e { fail refusals.cannot_restore(request, e) }
+  }) else fail refusals.fault(request.call)
 
-  var replies: List<Reply> = [
-    :restored(Restored { call: call.id, from: request.proposal, proposal: call.proposal_count }),
-  ]
-  if call.proposal_count > before.proposal_count { replies.push(:proposal(call.proposal())) }
-  replies.push(:settled(CallName { call: call.id }))
-  @calls[position].call = call
-  proof has_no_new_pins(self, old self)
-  proof has_no_new_pins(old self, self)
+  restored = Restored { call: after.id, from: request.proposal, proposal: after.proposal_count }
+  settled = CallName { call: after.id }
+  replies = [Reply.restored(restored)] + @commit(position, after) + [Reply.settled(settled)]
+  proof holds_same_pins(self, old self)
   replies
 }
 
-fn with_restored(before: Call, request: Restore) -> Call {
-  var after = before
-  after.restore(request.proposal) catch e { fail refusals.cannot_restore(request, e) }
-  after
+// Works on a copy of the call, so that a refusal or a fault leaves it as it was.
+fn changed<E: Copy>(before: Call, change: pure fn(edit Call) fails E) -> Call? {
+  contain(() => {
+    var after = before
+    change(edit after)
+    after
+  })
+}
+
+// Puts a changed call in its place, and returns its proposal if that's a new one.
+fn Session.commit(edit self, position: Size, take after: Call) -> List<Reply> {
+  proved require position < @calls.size and after.id == @calls[position].call.id
+
+  is_new = after.proposal_count > @calls[position].call.proposal_count
+  replies: List<Reply> = if is_new { [:proposal(after.proposal())] } else { [] }
+  @calls[position].call = after
+  replies
 }
 
 // Gives the next call a round of its search.
@@ -350,20 +338,17 @@ pub fn Session.search(edit self) -> List<Reply> {
   position = @calls.find_where(open => not open.call.is_settled()) else return []
   before = @calls[position].call
   if not memory.has_room_for_round(before.scenario.value) { return [@end(position, :failed)] }
-  call = after_a_round(before) else return [@end(position, :failed)]
+  after = after_a_round(before) else return [@end(position, :failed)]
 
-  var replies = List<Reply>()
-  if call.proposal_count > before.proposal_count { replies.push(:proposal(call.proposal())) }
-  if call.is_settled() { replies.push(:settled(CallName { call: call.id })) }
-  deadline = @calls.remove(position).deadline
-  @calls.push(OpenCall { call, deadline })
-
-  // The round has changed no pins, and only the order of the calls.
-  proof has_no_new_pins(self, old self)
-  proof has_no_new_pins(old self, self)
+  var settled = List<Reply>()
+  if after.is_settled() { settled.push(:settled(CallName { call: after.id })) }
+  replies = @commit(position, after) + settled
+  @calls.push(@calls.remove(position))  // Its next turn comes after the others'.
+  proof holds_same_pins(self, old self)
   replies
 }
 
+// This claim spares the proof of `search` from looking inside `changed`.
 fn after_a_round(before: Call) -> Call? {
   claim if succeeds and result is some(call) {
     call.id == before.id
@@ -373,11 +358,7 @@ fn after_a_round(before: Call) -> Call? {
       and call.keeps_history(before)
   }
 
-  contain(() => {
-    var after = before
-    after.advance()
-    after
-  })
+  changed(before, call => call.advance())
 }
 
 // Ends the calls whose time is up.

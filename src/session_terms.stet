@@ -245,16 +245,18 @@ pub proof fn proposals_keep_limits(session: Session, replies: [Reply]) {
   }
 }
 
-proof fn has_no_new_pins(session: Session, other: Session) {
-  require every open in session.calls {
+// Which pins a session holds depends on its calls' own, and not on their plans or their order.
+proof fn holds_same_pins(session: Session, other: Session) {
+  require session.has_pins_as_in(other), other.has_pins_as_in(session)
+  claim every pin: Pinned { session.holds(pin) == other.holds(pin) }
+}
+
+spec fn Session.has_pins_as_in(self, other: Session) -> Bool {
+  every open in @calls {
     any was in other.calls {
       was.call.id == open.call.id
         and was.call.pins == open.call.pins
         and identical(was.call.scenario, open.call.scenario)
     }
-  }
-
-  claim every pin: Pinned {
-    if session.holds(pin) { other.holds(pin) }
   }
 }
