@@ -241,11 +241,7 @@ fn Corridors.explore_from_home(edit self, person: Size, limit: TripLimit) {
 
 // Returns how far each district is from its owner's home, or none if it's cut off or too far. For
 // someone with no limit it counts borders, so that travel makes no difference to their plans.
-pub fn distances_from_home(
-  scenario: Scenario,
-  limits: [TripLimit?],
-  owners: [Size],
-) -> List<Size?> {
+fn distances_from_home(scenario: Scenario, limits: [TripLimit?], owners: [Size]) -> List<Size?> {
   var distances = plan.steps_from_home(scenario, owners)
   if not trips.is_anyone_limited(limits) { return distances }
   for district, found in trips.measure(scenario, owners) {
@@ -278,7 +274,16 @@ fn Corridors.secure(edit self, corridor: Corridor) {
 }
 
 // Marks one shortest way home from each pinned district that has one.
-pub fn lifelines(
+pub fn find_lifelines(
+  scenario: Scenario,
+  pins: [Size?],
+  limits: [TripLimit?],
+  owners: [Size],
+) -> List<Bool> {
+  lifelines(scenario, pins, limits, owners, distances_from_home(scenario, limits, owners))
+}
+
+fn lifelines(
   scenario: Scenario,
   pins: [Size?],
   limits: [TripLimit?],

@@ -32,7 +32,7 @@ fn tidy_up(
 ) -> List<Size>? {
   adopt_stranded(scenario, edit owners)
   if trips.is_anyone_limited(limits) {
-    is_lifeline = find_lifelines(scenario, pins, limits, owners)
+    is_lifeline = corridors.find_lifelines(scenario, pins, limits, owners)
     owners = try handover.bring_within_limits(scenario, limits, owners, is_lifeline)
   }
 
@@ -67,7 +67,7 @@ fn undo_excess_moves(
 ) -> List<Size> {
   // A district on a pin's way home can go back if there's another way. But finding out explores the
   // whole corridor each time, which takes too long on a huge one.
-  is_lifeline = find_lifelines(scenario, pins, limits, owners)
+  is_lifeline = corridors.find_lifelines(scenario, pins, limits, owners)
 
   var board = Board(scenario, pins, limits, owners), queue = Deque<Size>()
   for district in 0..scenario.districts.size { queue.push_back(district) }
@@ -83,14 +83,4 @@ fn undo_excess_moves(
   }
 
   board.owners
-}
-
-pub fn find_lifelines(
-  scenario: Scenario,
-  pins: [Size?],
-  limits: [TripLimit?],
-  owners: [Size],
-) -> List<Bool> {
-  distances = corridors.distances_from_home(scenario, limits, owners)
-  corridors.lifelines(scenario, pins, limits, owners, distances)
 }

@@ -6,19 +6,15 @@
 // Every few stages, it also looks for work that lies beyond districts with no hours.
 import random { Rng }
 import ./board { Board, Trade, district_charge }
-import ./crossing
+import ./crossing { Tails }
 import ./plan { Plan, Score }
-import ./repair
 import ./scenario { Scenario }
 import ./trips { TripLimit }
 
 const stages_per_pass = 100
+const stages_between_crossings = 10
 const fruitless_passes_to_settle = 8
 const effort_per_round = 2_000_000  // some tens of milliseconds
-
-const long_tail = 8  // districts that go along with one that's traded
-const stages_between_crossings = 10
-const effort_on_crossings = 500_000
 
 pub type Search { rng: Rng, pass: Pass? = none, passes: Size = 0, fruitless_passes: Size = 0 }
 
@@ -28,8 +24,8 @@ type Pass {
   heat: F64,     // how many accounts' worth of cost a trade typically gets away with, at first
   sweeps: Size,  // how often a stage tries each border district
   stage: Size = 0,
-  tries: Size = 0,                 // in this stage
-  tails: Map<Size, Size> = Map(),  // the long ones that districts with no hours last had
+  tries: Size = 0,  // in this stage
+  tails: Tails = Tails(),
 }
 
 pub fn Search.new(seed: Int) -> Search { Search { rng: random.new(seed) } }
@@ -69,7 +65,9 @@ pub fn Search.advance(
 
     pass.count_try(board, scenario.max_accounts_moved)
     if pass.tries == 0 and pass.stage % stages_between_crossings == 0 {
-      pass.cross_empty_land(edit board, edit record, edit @rng)
+      crossing.cross_empty_land(edit board, pass.crossing_price(), edit @rng, (crossed, traded) => {
+        record.update(crossed, traded)
+      })
     }
   }
 
@@ -113,48 +111,15 @@ fn Pass.choose_trade(edit self, edit board: Board, edit rng: Rng, allowance: Siz
   looks_costly = board.cost(from, to, board.effect_of([district], to), @price) > tolerance
   if looks_costly and rng.below(32) > 0 { return none }
 
-  // Alone, each district of a way across empty land looks cheap to give back, but the rest of the
-  // way goes with it. So the longer that is, the less often it's tried.
-  if @tails.get(district) is some(size) and rng.below(size) >= long_tail { return none }
-  trade = try board.offer(district, to)
-  if board.scenario.districts[district].hours == 0 {
-    if trade.districts.size > long_tail {
-      @tails[district] = trade.districts.size
-    } else {
-      @tails.swap_remove(district)
-    }
-  }
-
+  trade = try @tails.offer(edit board, district, to, edit rng)
   if board.accounts_moved + trade.effect.accounts_moved > allowance { return none }
   if board.cost(from, to, trade.effect, @price) > tolerance { return none }
   trade
 }
 
-// Offers a crossing to each person who might use one, for as long as the effort lasts. Its price
-// falls to nothing by the end of the pass, so that no way is too long for the allowance to buy.
-fn Pass.cross_empty_land(self, edit board: Board, edit record: Record, edit rng: Rng) {
-  var people = board.people_beside_empty_land()
-  if people.is_empty() or board.is_even() { return }
-  rng.shuffle(edit people)
-  price = @price * F64(stages_per_pass - @stage) / F64(stages_per_pass)
-
-  // Taking a pin's way home usually fails, but not if it has another.
-  avoided = if rng.chance(0.5) {
-    repair.find_lifelines(board.scenario, board.pins, board.limits, board.owners)
-  } else {
-    List.filled(board.owners.size, false)
-  }
-
-  stop_at = board.effort() + effort_on_crossings
-  for person in people {
-    if board.gap_to_busiest(person) == 0 { continue }
-    if crossing.find(edit board, person, price, avoided, edit rng) is some(found) {
-      board = found.board
-      record.update(board, found.traded)
-    }
-
-    if board.effort() > stop_at or board.is_even() { break }
-  }
+// It falls to nothing by the end of the pass, so that no way is too long for the allowance to buy.
+fn Pass.crossing_price(self) -> F64 {
+  @price * F64(stages_per_pass - @stage) / F64(stages_per_pass)
 }
 
 fn Pass.count_try(edit self, board: Board, allowance: Size) {
