@@ -21,7 +21,7 @@ These are the ones that neither SPEC.md nor README.md gives.
 - Trip limits are the only rule about compactness, so borders can be ragged.
 - To reach work beyond districts with no hours, a territory takes a way through them, whoever's they are. It may be one district wide, and its districts and accounts count as moved.
 - With no pins, restores or changes of limit, the same scenario and seed give the same proposals, as far as the time allows.
-- Any accepted limit wakes a settled search, and so does a pin that forces a new proposal. Nothing else does.
+- A pin looks through at most 100 bytes of the lines behind it for each district on the map, so a long batch can take several proposals.
 
 ### Travel and limits
 - With no limit, `travel` changes the trips that are shown, and not the plans.

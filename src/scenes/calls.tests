@@ -25,6 +25,23 @@ test "a call begins with today's territories, improves them, and can be stopped"
   })
 }
 
+const example: [u8] = embed "../../examples/north.jsonl"
+
+test "the example in README.md gets the replies that it shows" with scenarios {
+  with_server(() => {
+    expect gist(exchange("a", example.utf8_lossy())) == [
+      "north started",
+      "north #1 abc|d",
+      "north #2 ab|cd",
+      "north pinned c ann #3",
+      "north #3 abc|d",
+      "north settled",
+    ]
+    wait(3s)
+    expect gist(receive("a")) == ["north time_up"]
+  })
+}
+
 test "the smallest scenario runs its course" with scenarios {
   with_server(() => {
     lines = send("a", solve(Solve { ..one_district(), max_trip: 0, seconds: 1 })) + receive("a")
