@@ -106,7 +106,7 @@ A new call of any size is refused as `busy` unless it leaves 150 MB to spare, wh
 
 ## What's proved, and what's only tested
 
-In short, it's proved that every proposal obeys the rules and shows true numbers. How good the plans are, how soon they come, and how the server copes with the network and with memory are only tested.
+In short, a proved check holds every proposal to the rules, and a proposal's numbers are proved to be true. How good the plans are, how soon they come, and how the server copes with the network and with memory are only tested.
 
 ### Checked on every plan
 
